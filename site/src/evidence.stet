@@ -1,0 +1,106 @@
+// What follows from the letterer's answers: the treatments that are left, and the questions that
+// could still tell them apart.
+import ./house_style { Treatment, treatment_for }
+import ./script { Fact, Question, Scene, all_scenes, is_listed }
+
+// `unknown` is "the script doesn't say".
+pub type Answer = known(Fact) | unknown(Question)
+
+pub fn Answer.question(self) -> Question {
+  match self {
+    :known(fact) => fact.question
+    :unknown(question) => question
+  }
+}
+
+pub fn Answer.allows(self, scene: Scene) -> Bool {
+  match self {
+    :known(fact) => scene.answer_to(fact.question) == fact
+    :unknown(_) => true
+  }
+}
+
+// Whether the writer could have meant this scene.
+pub fn fits(scene: Scene, answers: [Answer]) -> Bool { answers.all(answer => answer.allows(scene)) }
+
+pub fn is_possible(treatment: Treatment, answers: [Answer]) -> Bool {
+  all_scenes.any(scene => treatment_for(scene) == treatment and fits(scene, answers))
+}
+
+pub fn possible(answers: [Answer]) -> List<Treatment> {
+  claim every treatment: Treatment { result.has(treatment) == is_possible(treatment, answers) }
+
+  Treatment.all.filter(treatment => is_possible(treatment, answers))
+}
+
+// A question matters if two scenes that fit, and differ in nothing else, are lettered differently.
+pub fn matters(question: Question, answers: [Answer]) -> Bool {
+  all_scenes.any(
+    scene => fits(scene, answers)
+      and Fact.all.any(
+        fact => fact.question == question
+          and changes_treatment(scene, fact)
+          and fits(scene.but(fact), answers)
+      )
+  )
+}
+
+fn changes_treatment(scene: Scene, fact: Fact) -> Bool {
+  treatment_for(scene.but(fact)) != treatment_for(scene)
+}
+
+// The questions that are worth putting to the writer.
+pub fn open_questions(answers: [Answer]) -> List<Question> {
+  claim every question: Question { result.has(question) == matters(question, answers) }
+
+  Question.all.filter(question => matters(question, answers))
+}
+
+// If the only new answers are unknowns, whatever was possible still is.
+pub proof fn unknowns_eliminate_nothing(before: [Answer], after: [Answer]) {
+  require every answer in after { answer is :unknown(_) or before.has(answer) }
+  claim every treatment: Treatment {
+    if is_possible(treatment, before) { is_possible(treatment, after) }
+  }
+}
+
+// The balloon that the writer meant is never dropped.
+pub proof fn keeps_what_was_meant(answers: [Answer], meant: Scene) {
+  require fits(meant, answers)
+  claim is_possible(treatment_for(meant), answers)
+
+  is_listed(meant)
+}
+
+// The writer is never asked something that the script has already said.
+pub proof fn never_asks_what_is_known(answers: [Answer], fact: Fact) {
+  require answers.has(:known(fact))
+  claim not matters(fact.question, answers)
+}
+
+// One reply is always enough. Two scenes that agree on the open questions get the same treatment.
+pub proof fn one_reply_settles_it(answers: [Answer], meant: Scene, other: Scene) {
+  require fits(meant, answers) and fits(other, answers)
+  require every question: Question {
+    if matters(question, answers) { meant.answer_to(question) == other.answer_to(question) }
+  }
+
+  claim treatment_for(meant) == treatment_for(other)
+
+  // Turn one scene into the other, a fact at a time.
+  swap_is_harmless(answers, meant, other, :voice)
+  swap_is_harmless(answers, meant.but(other.voice), other, :place)
+  halfway = meant.but(other.voice).but(other.place)
+  swap_is_harmless(answers, halfway, other, :route)
+  swap_is_harmless(answers, halfway.but(other.route), other, :delivery)
+  swap_is_harmless(answers, halfway.but(other.route).but(other.delivery), other, :audience)
+}
+
+proof fn swap_is_harmless(answers: [Answer], scene: Scene, other: Scene, question: Question) {
+  require fits(scene, answers) and fits(other, answers)
+  require if matters(question, answers) { scene.answer_to(question) == other.answer_to(question) }
+  claim fits(scene.but(other.answer_to(question)), answers)
+  claim not changes_treatment(scene, other.answer_to(question))
+
+  is_listed(scene)
+}
