@@ -1,0 +1,93 @@
+// The key, which asks one question at a time and skips those that couldn't change the result.
+import ./evidence { Answer, is_possible, matters }
+import ./script { Question }
+import ./house_style { Treatment }
+
+pub type Key { pub readonly answers: List<Answer> }
+  // Each answer is to the very question that a fresh start would have asked at that point. So
+  // nothing can linger from a branch that the letterer has left.
+  claim every at, answer in @answers { next_question(@answers[..at]) == answer.question() }
+
+pub fn next_question(answers: [Answer]) -> Question? {
+  claim if result is some(question) {
+    matters(question, answers) and not is_answered(question, answers)
+  }
+
+  claim if result is none {
+    every question: Question {
+      is_answered(question, answers) or not matters(question, answers)
+    }
+  }
+
+  Question.all.first_where(
+    question => not is_answered(question, answers) and matters(question, answers)
+  )
+}
+
+pub fn is_answered(question: Question, answers: [Answer]) -> Bool {
+  answers.any(answer => answer.question() == question)
+}
+
+// Goes through the key from the top, until it asks something that `ready` has no answer to.
+pub fn Key.afresh(ready: [Answer]) -> Key {
+  claim every answer in result.answers { ready.has(answer) }
+  claim if next_question(result.answers) is some(question) { not is_answered(question, ready) }
+
+  var key = Key { answers: [] }
+  while next_question(key.answers) is some(question) {
+    answer = ready.first_where(answer => answer.question() == question) else break
+    key = Key { answers: key.answers + [answer] }
+  }
+
+  key
+}
+
+// Gives an answer, or changes an earlier one. The others are kept as far as they're still asked
+// for.
+pub fn Key.answering(self, answer: Answer) -> Key {
+  claim every kept in result.answers {
+    if kept.question() == answer.question() { kept == answer } else { @answers.has(kept) }
+  }
+
+  claim if next_question(result.answers) is some(question) {
+    question != answer.question() and not is_answered(question, @answers)
+  }
+
+  claim if answer is :unknown(_) {
+    every treatment: Treatment {
+      if is_possible(treatment, @answers) { is_possible(treatment, result.answers) }
+    }
+  }
+
+  Key.afresh(@answers.filter(other => other.question() != answer.question()) + [answer])
+}
+
+pub fn Key.without_last(self) -> Key { Key { answers: @answers[..max(@answers.size - 1, 0)] } }
+
+// How a key was reached makes no difference. One that has had its answers changed is the same as
+// one that was given those answers from the start.
+pub proof fn same_answers_same_key(changed: Key, fresh: Key) {
+  require every answer: Answer { changed.answers.has(answer) == fresh.answers.has(answer) }
+  claim changed == fresh
+
+  start_alike(changed, fresh, changed.answers.size)
+  start_alike(fresh, changed, fresh.answers.size)
+}
+
+proof fn start_alike(one: Key, other: Key, count: Int) {
+  require 0 <= count <= one.answers.size
+  require every answer in one.answers { other.answers.has(answer) }
+  claim count <= other.answers.size and one.answers[..count] == other.answers[..count]
+
+  if count == 0 { return }
+  at = count - 1
+  start_alike(one, other, at)
+  prove other.answers.has(one.answers[at])
+  if other.answers.find(one.answers[at]) is some(found) {
+    prove not is_answered(one.answers[at].question(), one.answers[..at])
+    prove found >= at
+    prove other.answers[at].question() == one.answers[at].question()
+    prove not is_answered(other.answers[found].question(), other.answers[..found])
+    prove found == at
+  }
+}

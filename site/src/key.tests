@@ -1,0 +1,49 @@
+import ./evidence { open_questions, possible }
+
+fn walk(answers: [Answer]) -> Key {
+  var key = Key.afresh([])
+  for answer in answers { key = key.answering(answer) }
+
+  key
+}
+
+test "the key asks only what could change the result" {
+  expect next_question([]) == :voice
+  expect next_question([:known(:narrated)]) is none
+  expect next_question([:known(:thought), :known(:in_panel)]) == :audience
+  expect next_question([:known(:spoken), :known(:in_panel), :known(:wall)]) is none
+}
+
+test "the key carries on past an unknown" {
+  expect next_question([:known(:spoken), :known(:off_panel), :unknown(:route)]) == :delivery
+}
+
+test "a changed answer keeps the later ones that still apply, and forgets the rest" {
+  key = walk([:known(:spoken), :known(:off_panel), :known(:air), :known(:faint)])
+  expect possible(key.answering(:known(:in_panel)).answers) == [:whisper]
+  expect key.answering(:known(:thought)).answers == [:known(:thought), :known(:off_panel)]
+  expect key.answering(:known(:narrated)).answering(:known(:spoken)).answers == [:known(:spoken)]
+}
+
+test "an answer to a question that hasn't come up is ignored" {
+  expect walk([:known(:shouted)]).answers == []
+}
+
+test "however a key was reached, starting afresh with its answers gives the same" (
+  moves: List<Answer>,
+) {
+  key = walk(moves)
+  expect walk(key.answers) == key
+  expect not possible(key.answers).is_empty()
+}
+
+test "a finished key names one treatment, or else has a question for the writer" (
+  moves: List<Answer>,
+) {
+  var key = walk(moves)
+  while next_question(key.answers) is some(question) { key = key.answering(:unknown(question)) }
+
+  open = open_questions(key.answers)
+  expect open.is_empty() == (possible(key.answers).size == 1)
+  expect open.all(question => key.answers.has(:unknown(question)))
+}
