@@ -1,0 +1,23 @@
+import unicode
+
+// A line of script, just as the letterer typed it.
+pub data Cue { wording: Text = "", speaker: Text = "", direction: Text = "", location: Text = "" }
+
+pub fn Cue.has_words(self) -> Bool { not unicode.trim(@wording).is_empty() }
+
+pub fn Cue.speaker_name(self) -> Text {
+  if @speaker.is_blank() { "the speaker" } else { @speaker.trim() }
+}
+
+// Says which line this is, as in "Page 4, Mara (off, faint)", with whatever has been filled in.
+pub fn Cue.heading(self) -> Text {
+  who_and_where = [@location.trim(), @speaker.trim()].filter(part => not part.is_empty()).join(", ")
+  if @direction.is_blank() { return who_and_where }
+  direction = @direction.trim()
+  bracketed: Text = if direction.starts_with("(") { direction } else { "({direction})" }
+  "{who_and_where} {bracketed}".trim()
+}
+
+expect Cue { speaker: "Mara ", direction: "off", location: "4.2" }.heading() == "4.2, Mara (off)"
+expect Cue { direction: "(off)" }.heading() == "(off)"
+expect Cue {}.heading() == ""

@@ -1,0 +1,80 @@
+// The note to the writer.
+import ./cue { Cue }
+import ./evidence { Answer, matters }
+import ./script { Fact, Question }
+
+// A question for the writer, who can skip it unless one fact from each condition is true.
+pub data Query { question: Question, conditions: List<List<Fact>> }
+
+// In this order, each question comes after all those that could make it needless.
+const note_order: List<Question> = [:voice, :route, :delivery, :audience, :place]
+
+pub fn queries(answers: [Answer]) -> List<Query> {
+  claim every question: Question {
+    result.any(query => query.question == question) == matters(question, answers)
+  }
+
+  open = note_order.filter(question => matters(question, answers))
+  open.map(question => Query { question, conditions: conditions(question, open, answers) })
+}
+
+fn conditions(question: Question, open: [Question], answers: [Answer]) -> List<List<Fact>> {
+  var found = List<List<Fact>>()
+  for earlier in open {
+    if earlier == question { break }
+    needing = earlier.facts().filter(fact => matters(question, answers + [Answer.known(fact)]))
+    if needing != earlier.facts() { found.push(needing) }
+  }
+
+  found
+}
+
+// Returns none if there's nothing to ask.
+pub fn draft_note(cue: Cue, answers: [Answer]) -> Text? {
+  sentences = queries(answers).map(query => query.sentence(cue.speaker_name()))
+  if sentences.is_empty() { return none }
+
+  var lines = List<Text>()
+  if not cue.heading().is_empty() { lines.push("{cue.heading()}:") }
+  if cue.has_words() { lines.push("“{cue.wording}”") }
+  if not lines.is_empty() { lines.push("") }
+
+  lines.push("So that I can give this line the right balloon:")
+  for at, sentence in sentences {
+    lines.push(if sentences.size == 1 { sentence } else { "{at + 1}. {sentence}" })
+  }
+
+  lines.join("\n")
+}
+
+fn Query.sentence(self, speaker: Str) -> Text {
+  subject = if @question == :place { speaker } else { "it" }
+  choices = either(@question.facts())
+  if @conditions.is_empty() { return "Is {subject} {choices}?" }
+  "If it’s {@conditions.map(facts => either(facts)).join(", and ")}: is {subject} {choices}?"
+}
+
+fn either(facts: [Fact]) -> Text {
+  var phrases = facts.map(phrase)
+  if phrases.size <= 2 { return phrases.join(" or ") }
+  last = phrases.remove(phrases.size - 1)
+  "{phrases.join(", ")}, or {last}"
+}
+
+// Each of these can follow "is it" or "if it's".
+table phrase(fact: Fact) -> Text {
+  :spoken    => "spoken aloud"
+  :thought   => "thought"
+  :narrated  => "narration"
+  :in_panel  => "in the panel"
+  :off_panel => "out of it"
+  :air       => "heard through the open air"
+  :wall      => "through a wall or door"
+  :radio     => "over a radio or phone"
+  :ordinary  => "in an ordinary voice"
+  :faint     => "faint"
+  :shouted   => "shouted"
+  :sung      => "sung"
+  :unheard   => "a private thought"
+  :sent      => "sent mind to mind"
+}

@@ -1,0 +1,62 @@
+import ./evidence { fits, possible }
+import ./house_style { treatment_for }
+import ./key { next_question }
+import ./script { all_scenes }
+
+const mara = Cue {
+  wording: "Down  HERE…",
+  speaker: "Mara",
+  direction: "off, faint",
+  location: "4.2",
+}
+
+test "the note quotes the line, and asks the one thing that's missing" {
+  answers: List<Answer> = [:known(:spoken), :known(:off_panel), :unknown(:route), :known(:faint)]
+  expect draft_note(mara, answers) == """
+    4.2, Mara (off, faint):
+    “Down  HERE…”
+
+    So that I can give this line the right balloon:
+    Is it heard through the open air, through a wall or door, or over a radio or phone?
+    """
+}
+
+test "a question that depends on another says so" {
+  answers: List<Answer> = [:known(:spoken), :unknown(:place), :unknown(:route), :known(:faint)]
+  expect draft_note(Cue {}, answers) == """
+    So that I can give this line the right balloon:
+    1. Is it heard through the open air, through a wall or door, or over a radio or phone?
+    2. If it’s heard through the open air: is the speaker in the panel or out of it?
+    """
+}
+
+test "an unknown that couldn't change the balloon isn't asked" {
+  shout: List<Answer> = [:known(:spoken), :unknown(:place), :unknown(:route), :known(:shouted)]
+  expect queries(shout).map(query => query.question) == [:route]
+  expect draft_note(mara, [:known(:spoken), :unknown(:place), :known(:radio)]) is none
+}
+
+fn endings(answers: [Answer]) -> List<List<Answer>> {
+  question = next_question(answers) else return [answers]
+  choices = question.facts().map(fact => Answer.known(fact)) + [Answer.unknown(question)]
+  choices.flat_map(choice => endings(answers + [choice]))
+}
+
+test "on every way through the key, a writer who answers just what the note asks settles it" {
+  for answers in endings([]) {
+    asked = queries(answers)
+    expect asked.is_empty() == (possible(answers).size == 1)
+    expect asked.all(query => answers.has(:unknown(query.question)))
+    for meant in all_scenes {
+      if not fits(meant, answers) { continue }
+      reply = asked
+        .filter(
+          query => query.conditions.all(
+            facts => facts.any(fact => meant.answer_to(fact.question) == fact)
+          )
+        )
+        .map(query => Answer.known(meant.answer_to(query.question)))
+      expect possible(answers + reply) == [treatment_for(meant)]
+    }
+  }
+}
