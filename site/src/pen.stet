@@ -1,0 +1,116 @@
+// Writes one row of text, from left to right.
+import unicode
+import ./alphabet { accent_drawing, barred_i, drawing }
+import ./geometry { Point, Rect }
+
+pub const cap_height = 100
+const accent_lift = 30
+const letter_gap = 25
+const space_width = 40
+const type_column_width = 68
+
+// One point of an SVG path, with the command that comes before it, if there is one.
+pub data Move { command: Text, to: Point }
+
+// Text that the alphabet lacks. The browser sets it in type, squeezed or stretched to fill its box.
+pub data Typeset { text: Text, box: Rect }
+
+pub data Writing { moves: List<Move> = [], typeset: List<Typeset> = [], width: Int = 0 }
+
+// A line that has letters outside the alphabet is all set in type, so that its words don't mix
+// two hands, and so that the browser can join them or run them from right to left.
+pub fn can_write_by_hand(text: Str) -> Bool {
+  for character in unicode.graphemes(text) {
+    if character.char_list().any(unicode.is_letter) and glyph(character) is none { return false }
+  }
+
+  true
+}
+
+pub fn write_by_hand(text: Str) -> Writing {
+  characters = unicode.graphemes(text).list()
+  var writing = Writing {}
+  for at, character in characters {
+    if is_space(character) {
+      writing.width += space_width
+    } else if is_lone_i(characters, at) {
+      writing.add_glyph(parse_path(barred_i))
+    } else if glyph(character) is some(moves) {
+      writing.add_glyph(moves)
+    } else {
+      writing.add_type(character)
+    }
+  }
+
+  writing
+}
+
+pub fn set_in_type(text: Str) -> Writing {
+  var writing = Writing {}
+  if not text.is_empty() { writing.add_type(text) }
+  writing
+}
+
+pub fn is_space(character: Str) -> Bool { unicode.trim(character).is_empty() }
+
+fn is_lone_i(characters: [Str], at: Int) -> Bool {
+  characters[at] == "I" and [at - 1, at + 1].all(beside => {
+    not (characters.get(beside) else "").char_list().any(unicode.is_letter)
+  })
+}
+
+fn Writing.add_glyph(edit self, moves: [Move]) {
+  left = @width + letter_gap / 2
+
+  // No hand keeps exactly to the baseline.
+  bounce = left % 5 - 2
+  for move in moves {
+    @moves.push(Move { ..move, to: Point { x: move.to.x + left, y: move.to.y + bounce } })
+  }
+
+  @width += right_edge(moves) + letter_gap
+}
+
+fn Writing.add_type(edit self, text: Str) {
+  width = max(unicode.display_width(text), 1) * type_column_width
+  box = Rect { left: @width, top: -25, right: @width + width, bottom: cap_height + 30 }
+  @typeset.push(Typeset { text, box })
+  @width += width
+}
+
+// The strokes of a letter, which may have one accent.
+fn glyph(character: Str) -> List<Move>? {
+  match unicode.nfd(character).char_list() {
+    [letter] => parse_path(try drawing(letter))
+    [letter, accent] => accented(letter, accent)
+    else => none
+  }
+}
+
+fn accented(letter: Char, accent: Char) -> List<Move>? {
+  var moves = parse_path(try drawing(if letter == 'i' { 'ı' } else { letter }))
+  middle = right_edge(moves) / 2
+  is_tall = moves.any(move => move.to.y < 10)
+  for move in parse_path(try accent_drawing(accent)) {
+    lift = if is_tall and move.to.y < cap_height { accent_lift } else { 0 }
+    moves.push(Move { ..move, to: Point { x: move.to.x + middle, y: move.to.y - lift } })
+  }
+
+  moves
+}
+
+fn right_edge(moves: [Move]) -> Int { moves.map(move => move.to.x).max() else 0 }
+
+fn parse_path(path: Str) -> List<Move> {
+  path.words().list().map(word => parse_move(word) else panic("the alphabet has a bad point"))
+}
+
+fn parse_move(word: Str) -> Move? {
+  command = if word[0] is 'A'..='Z' { word.first_bytes(1) } else { "" }
+  (x, y) = word.trim_prefix(command).cut(',')
+  Move { command, to: Point { x: try x.to_int(), y: try (try y).to_int() } }
+}
+
+pub fn path_data(moves: [Move]) -> Text {
+  moves.map(move => "{move.command}{move.to.x},{move.to.y}").join(" ")
+}

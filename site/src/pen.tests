@@ -1,0 +1,33 @@
+test "each letter is put to the right of the one before" {
+  writing = write_by_hand("L T")
+  expect path_data(writing.moves) == "M14,0 L12,100 L65,97 M130,1 L198,-2 M164,0 L162,98"
+  expect writing.width == 53 + 25 + 40 + 68 + 25
+}
+
+test "every drawing can be read, and no two characters look the same" {
+  var seen = Set<Text>()
+  for code in 0..0x2100 {
+    path = drawing(Char.of(code) else continue) else continue
+    expect path_data(parse_path(path)) == path and not seen.has(path)
+    seen.add(path)
+  }
+
+  expect seen.size > 26 + 26 + 10
+}
+
+test "an accent clears a capital, and a cedilla stays below it" {
+  expect write_by_hand("É").moves.map(move => move.to.y).min() == -36
+  expect write_by_hand("Ç").moves.map(move => move.to.y).max() == 129
+  expect write_by_hand("e\u{301}") == write_by_hand("é")
+}
+
+test "I has crossbars only as a word of its own" {
+  expect write_by_hand("I").moves.size == 6
+  expect write_by_hand("II").moves.size == 4
+}
+
+test "a symbol that the alphabet lacks is set in type, and never dropped" {
+  expect can_write_by_hand("Déjà vu 👩‍🚀 @")
+  expect write_by_hand("Déjà vu 👩‍🚀 @").typeset.map(piece => piece.text) == ["👩‍🚀", "@"]
+  expect not can_write_by_hand("Hello, мир")
+}
