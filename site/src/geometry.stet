@@ -6,6 +6,13 @@ pub data Rect { left: Int, top: Int, right: Int, bottom: Int }
 pub fn Rect.width(self) -> Int { @right - @left }
 pub fn Rect.height(self) -> Int { @bottom - @top }
 
+pub fn Rect.top_left(self) -> Point { Point { x: @left, y: @top } }
+pub fn Rect.bottom_right(self) -> Point { Point { x: @right, y: @bottom } }
+
+pub fn Rect.moved(self, x: Int, y: Int) -> Rect {
+  Rect { left: @left + x, top: @top + y, right: @right + x, bottom: @bottom + y }
+}
+
 pub fn Rect.holds(self, point: Point) -> Bool {
   @left <= point.x <= @right and @top <= point.y <= @bottom
 }
@@ -22,6 +29,10 @@ pub fn Rect.grown(self, margin: Int) -> Rect {
 // Stretches the rectangle just enough to hold these points too.
 pub fn Rect.including(self, points: [Point]) -> Rect {
   claim every point in points { result.holds(point) }
+  claim result.left <= @left
+    and result.top <= @top
+    and result.right >= @right
+    and result.bottom >= @bottom
 
   var rect = self
   for point in points {

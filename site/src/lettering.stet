@@ -1,0 +1,64 @@
+// The letterer's words, stacked in rows and centered on the origin.
+import unicode
+import ./geometry { Point, Rect }
+import ./pen { Move, Typeset, Writing, can_write_by_hand, cap_height, set_in_type, write_by_hand }
+import ./stacking { stack }
+
+const row_pitch = 156
+
+// `lean` is how far the top of a capital is to the right of its foot.
+pub table Slant | lean: Int {
+  upright       | 3
+  italic        | 20
+}
+
+pub type Row {
+  pub readonly text: Text,
+  pub readonly moves: List<Move>,
+  pub readonly typeset: List<Typeset>,
+  pub readonly box: Rect,
+}
+  // A curve stays among its points, so this box holds the whole path of the pen.
+  claim every move in @moves { @box.holds(move.to) }
+  claim every piece in @typeset {
+    @box.holds(piece.box.top_left()) and @box.holds(piece.box.bottom_right())
+  }
+
+pub fn letter(wording: Str, slant: Slant) -> List<Row> {
+  claim result.map(row => row.text).flat_map(text => text.bytes) == wording.bytes
+
+  texts = stack(wording)
+  is_by_hand = can_write_by_hand(wording)
+  top = -((texts.size - 1) * row_pitch + cap_height) / 2
+  var rows = List<Row>()
+  for at, text in texts {
+    visible = unicode.trim(text)
+    writing = if is_by_hand { write_by_hand(visible) } else { set_in_type(visible) }
+    rows.push(centered(text, writing, top + at * row_pitch, slant))
+  }
+
+  rows
+}
+
+fn centered(text: Str, writing: Writing, top: Int, slant: Slant) -> Row {
+  left = -writing.width / 2
+  moves = writing.moves.map(move => {
+    lean = (cap_height / 2 - move.to.y) * slant.lean / cap_height
+    Move { ..move, to: Point { x: left + move.to.x + lean, y: top + move.to.y } }
+  })
+
+  typeset = writing.typeset.map(piece => Typeset { ..piece, box: piece.box.moved(left, top) })
+  box = Rect { left, top, right: left + writing.width, bottom: top + cap_height }
+    .including(moves.map(move => move.to))
+    .including(typeset.map(piece => piece.box.top_left()))
+    .including(typeset.map(piece => piece.box.bottom_right()))
+  Row { text, moves, typeset, box }
+}
+
+test "rows are centered, one under another, and a space at the end takes no room" {
+  rows = letter("Да \nДа-да", :upright)
+  expect rows.map(row => row.box) == [
+    Rect { left: -68, top: -153, right: 68, bottom: 2 },
+    Rect { left: -170, top: 3, right: 170, bottom: 158 },
+  ]
+}
