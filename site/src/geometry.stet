@@ -1,6 +1,10 @@
 // Everything is drawn in whole units, with y running down. A capital letter is 100 units tall.
 pub data Point { x: Int, y: Int }
 
+pub fn nearest_point(x: F64, y: F64) -> Point {
+  Point { x: x.round().to_int_clamped(), y: y.round().to_int_clamped() }
+}
+
 pub data Rect { left: Int, top: Int, right: Int, bottom: Int }
 
 pub fn Rect.width(self) -> Int { @right - @left }
