@@ -1,0 +1,26 @@
+// How each treatment is drawn.
+import ./balloon { Shape }
+import ./house_style { Treatment }
+import ./lettering { Slant }
+
+// A burst or a song is the same treatment wherever the speaker is, but its tail follows the voice.
+pub table shape_of(treatment: Treatment, is_off_panel: Bool) -> Shape {
+  :speech or :whisper | _     => Shape { edge: :smooth, tail: :pointed }
+  :off_panel          | _     => Shape { edge: :smooth, tail: :to_border }
+  :distant            | _     => Shape { edge: :smooth, tail: :absent, air: 110, least_panel_width: 1900 }
+  :burst              | false => Shape { edge: :spiked, tail: :pointed }
+  :burst              | true  => Shape { edge: :spiked, tail: :to_border }
+  :song               | false => Shape { edge: :wavy, tail: :pointed }
+  :song               | true  => Shape { edge: :wavy, tail: :to_border }
+  :muffled            | _     => Shape { edge: :trembling, tail: :squink }
+  :radio              | _     => Shape { edge: :jagged, tail: :lightning }
+  :cloud              | _     => Shape { edge: :scalloped, tail: :bubbles }
+  :telepathy          | _     => Shape { edge: :smooth, tail: :absent }
+  :inner_voice        | _     => Shape { edge: :torn, tail: :absent, air: 60 }
+  :caption            | _     => Shape { edge: :ruled, tail: :absent, air: 60 }
+}
+
+pub table slant_of(treatment: Treatment) -> Slant {
+  :burst or :song or :radio or :telepathy or :inner_voice => :italic
+  else => :upright
+}
