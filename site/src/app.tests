@@ -8,3 +8,9 @@ test "her words appear in every treatment" {
   expect tab.count(css(".specimen")) == 12
   expect tab.attribute(css(".as-burst"), "aria-label") == "Burst: Get  down!"
 }
+
+test "a thought cloud has its thinker, and a distant voice has nobody" {
+  tab = open_tab("/")
+  expect tab.count(css(".as-cloud .eyes")) == 1
+  expect tab.count(css(".as-distant .eyes")) == 0
+}

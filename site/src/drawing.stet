@@ -3,7 +3,9 @@ import ./balloon { Balloon }
 import ./geometry { Point }
 import ./house_style { Treatment }
 import ./lettering { Row }
+import ./panel { Panel }
 import ./pen { path_data }
+import ./scenery { Scenery }
 import ./specimen { shape_of }
 import ./tails { Tail, part_way }
 
@@ -17,11 +19,19 @@ pub view Specimen(treatment: Treatment, rows: [Row], is_off_panel: Bool = false)
     role="img"
     aria-label="{treatment.title}: {rows.map(row => row.text).join("")}"
   >
+    <g transform={sheet_at(@border.top_left(), @balloon.panel)}>
+      <Scenery treatment={treatment} is_off_panel={is_off_panel}/>
+    </g>
     if treatment == :telepathy { <polygon class="aura" points={points(@balloon.outline)}/> }
     <polygon class="outline" points={points(@balloon.outline)}/>
     <Ornaments treatment={treatment} balloon={@balloon}/>
     for at, row in @balloon.rows key at { <LetteredRow row={row}/> }
   </svg>
+}
+
+// A transform for art that's drawn in the units of the panel's sheet.
+fn sheet_at(origin: Point, panel: Panel) -> Text {
+  "translate({origin.x} {origin.y}) scale({panel.scale()})"
 }
 
 fn points(outline: [Point]) -> Text { outline.map(point => "{point.x},{point.y}").join(" ") }
@@ -45,9 +55,7 @@ view LetteredRow(row: Row) {
 view Ornaments(treatment: Treatment, balloon: Balloon) {
   live body = balloon.body
 
-  fn placed(point: Point) -> Text {
-    "translate({point.x} {point.y}) scale({balloon.panel.scale()})"
-  }
+  fn placed(point: Point) -> Text { sheet_at(point, balloon.panel) }
 
   match treatment {
     :cloud => for step in 1..=3 {
