@@ -4,8 +4,59 @@
 
 :root {
   --paper: #f7efdb;
+  --slip: #fffdf5;
+  --rule: #d3c4a1;
   --ink: #2a211a;
+  --faded: #6b5c49;
+  --red: #a23a22;
+  /* Whatever the script leaves open is marked in an editor's blue pencil. */
+  --blue: #275b86;
+  --slip-shadow: 0 0 0 1px #5a40141f, 0 2px 6px #5a401426;
+  --font-sans: "Iowan Old Style", "Palatino Linotype", Palatino, Georgia, "Liberation Serif", serif;
+  --font-heading: var(--font-sans);
+  --typewriter: "Courier Prime", "Courier New", "Liberation Mono", monospace;
+  --font-size: 1.0625rem;
+  --radius: 3px;
 }
 
-body { background: var(--paper); color: var(--ink) }
+body, .guide { background: var(--paper); color: var(--ink) }
+h1, h2, h3, p { margin: 0 }
+
+/* The guide lies open, with the key on one page and its plate on the other. */
+.guide {
+  display: grid;
+  grid-template-columns: minmax(26rem, 5fr) 8fr;
+  max-width: 100rem;
+  min-height: 100dvh;
+  margin-inline: auto;
+}
+
+.text-page {
+  display: flex;
+  flex-direction: column;
+  gap: 1.1rem;
+  min-width: 0;
+  padding: 1.5rem 2.25rem;
+  border-right: 1px solid var(--rule);
+  background: linear-gradient(to left, #5a40141c, transparent 1.75rem);
+}
+
 .sheet { display: grid; grid-template-columns: repeat(4, 1fr); gap: 1rem }
+
+.running-head { color: var(--red); font-size: 0.78rem; font-weight: normal; letter-spacing: 0.16em; line-height: 1.5; text-transform: uppercase }
+h1 { font-size: clamp(1.9rem, 2.9vw, 2.7rem); line-height: 1.2 }
+.lead { color: var(--faded); font-size: 1rem; font-style: italic }
+
+/* This heading takes the focus only so that a screen reader follows the key. */
+#step { outline: 0 }
+
+@keyframes arrive { from { opacity: 0; translate: 0 0.4rem } }
+
+@media (width < 56rem) {
+  .guide { grid-template-columns: 100%; align-content: start }
+  .text-page { padding: 1rem; border: 0; background: none }
+}
+
+@media (prefers-reduced-motion: reduce) {
+  * { animation: none !important; transition: none !important }
+}

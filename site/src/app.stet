@@ -1,18 +1,43 @@
+import icons { Icon }
+import ./desk
 import ./drawing { Specimen }
-import ./house_style { Treatment }
 import ./lettering { letter }
+import ./questions { Questions }
+import ./slip { Slip }
 import ./specimen { slant_of }
 
-var wording = "Is anybody still down there?"
-
 view Page() {
-  <main>
-    <h1>"Which Balloon Is This?"</h1>
-    <label>"The line" <textarea value={edit @wording}></textarea></label>
+  <main class="guide light">
+    <div class="text-page">
+      <header>
+        <p class="running-head">"A field guide for letterers"</p>
+        <h1>"Which Balloon Is This?"</h1>
+        <p class="lead">"Type the line, then answer only what the script tells you."</p>
+      </header>
+      <Slip/>
+      <Questions/>
+      <Controls/>
+    </div>
     <div class="sheet">
-      for treatment in Treatment.all {
-        <Specimen treatment={treatment} rows={letter(@wording, slant_of(treatment))}/>
+      for treatment in desk.remaining {
+        <Specimen
+          treatment={treatment}
+          rows={letter(desk.cue.wording, slant_of(treatment))}
+          is_off_panel={desk.is_off_panel}
+        />
       }
     </div>
   </main>
+}
+
+view Controls() {
+  if desk.key.answers.is_empty() { return }
+  <div class="row">
+    <button class="ghost small" on.click={desk.step_back()}>
+      <Icon name={icons.arrow_left}/>"Back"
+    </button>
+    <button class="ghost small" on.click={desk.start_again()}>
+      <Icon name={icons.rotate_ccw}/>"Start again"
+    </button>
+  </div>
 }

@@ -14,3 +14,49 @@ test "a thought cloud has its thinker, and a distant voice has nobody" {
   expect tab.count(css(".as-cloud .eyes")) == 1
   expect tab.count(css(".as-distant .eyes")) == 0
 }
+
+test "each answer says what it would leave, and then leaves that" {
+  tab = open_tab("/")
+  expect tab.texts(css(".outcome")) == ["8 left", "3 left", "Caption", "12 left"]
+  tab.click("Thought")
+  expect tab.count(css(".specimen")) == 3
+  expect tab.is_focused(css("h2", text: "Is the speaker in the panel?"))
+}
+
+test "the key carries on past an unknown, and says what it's supposing" {
+  tab = open_tab("/")
+  tab.click("The script doesn’t say")
+  expect tab.count(css(".specimen")) == 12
+  tab.click("In the panel")
+  expect tab.texts(css(".supposing")) == ["Supposing it’s spoken aloud…"]
+}
+
+test "an earlier answer can be changed, and the later ones that still apply are kept" {
+  tab = open_tab("/")
+  for label in ["Spoken aloud", "Out of the panel", "Through the open air"] { tab.click(label) }
+  tab.click("Change voice: Spoken aloud")
+  expect tab.texts(css("#step")) == ["Is it spoken or thought?"]
+  expect tab.attribute("Spoken aloud", "aria-current") == "true"
+  tab.click("Thought")
+  expect tab.texts(css(".given")) == ["Thought", "Out of the panel"]
+  expect tab.texts(css("#step")) == ["Does anyone else hear the thought?"]
+}
+
+test "Back takes off one answer, and Start again takes them all but keeps the line" {
+  tab = open_tab("/")
+  tab.type("The line", "Psst.")
+  for label in ["Spoken aloud", "In the panel", "Through the open air"] { tab.click(label) }
+  tab.click("Change route: Through the open air")
+  tab.click("Back")
+  expect tab.texts(css(".given")) == ["Spoken aloud", "In the panel"]
+  tab.click("Change place: In the panel")
+  tab.click("Start again")
+  expect tab.texts(css("#step")) == ["Is it spoken or thought?"]
+  expect tab.count(css(".given")) == 0 and tab.value("The line") == "Psst."
+}
+
+test "a double click gives one answer" {
+  tab = open_tab("/")
+  tab.double_click("The script doesn’t say")
+  expect tab.count(css(".given")) == 1
+}

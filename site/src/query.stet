@@ -47,11 +47,20 @@ pub fn draft_note(cue: Cue, answers: [Answer]) -> Text? {
   lines.join("\n")
 }
 
+// What the key has to suppose in order to ask this, where the script has left something open.
+pub fn supposition(question: Question, answers: [Answer]) -> Text? {
+  earlier = answers.filter(answer => Int(answer.question()) < Int(question))
+  query = try queries(earlier).first_where(query => query.question == question)
+  if query.conditions.is_empty() { none } else { "Supposing it’s {query.condition()}…" }
+}
+
+fn Query.condition(self) -> Text { @conditions.map(facts => either(facts)).join(", and ") }
+
 fn Query.sentence(self, speaker: Str) -> Text {
   subject = if @question == :place { speaker } else { "it" }
   choices = either(@question.facts())
   if @conditions.is_empty() { return "Is {subject} {choices}?" }
-  "If it’s {@conditions.map(facts => either(facts)).join(", and ")}: is {subject} {choices}?"
+  "If it’s {@condition()}: is {subject} {choices}?"
 }
 
 fn either(facts: [Fact]) -> Text {

@@ -1,0 +1,39 @@
+// The state of the page: the line that's being worked on, and how far the key has got with it.
+import ./cue { Cue }
+import ./evidence { Answer, possible }
+import ./key { Key, next_question }
+import ./script { Question }
+
+pub var cue = Cue {
+  wording: "Is anybody still down there?",
+  speaker: "Mara",
+  direction: "off, faint",
+  location: "Page 4, panel 2",
+}
+
+pub var key = Key.afresh([])
+
+// An earlier question whose answer she's thinking of changing.
+pub var reopened: Question? = none
+
+pub live remaining = possible(@key.answers)
+pub live asking = if @reopened is none { next_question(@key.answers) } else { @reopened }
+pub live is_off_panel = @key.answers.has(:known(:off_panel))
+
+pub fn set_cue(typed: Cue) { @cue = typed }
+
+pub fn give(answer: Answer) { move_to(@key.answering(answer)) }
+
+pub fn step_back() { move_to(@key.without_last()) }
+
+pub fn start_again() { move_to(Key.afresh([])) }
+
+pub fn reopen(question: Question?) {
+  @reopened = question
+  Window.focus("step")
+}
+
+fn move_to(next: Key) {
+  @key = next
+  reopen(none)
+}

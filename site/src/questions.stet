@@ -1,0 +1,72 @@
+// The key as she sees it: the answers so far, and the question in hand.
+import icons { Icon }
+import ./desk
+import ./evidence { Answer, possible }
+import ./query { supposition }
+import ./script { Question }
+
+pub view Questions() {
+  live answers = desk.key.answers
+
+  <ol class="key" aria-label="The key">
+    for answer in @answers key answer.question() {
+      if desk.reopened == answer.question() {
+        <Asking question={answer.question()}/>
+      } else {
+        <Answered answer={answer}/>
+      }
+    }
+    if desk.reopened is none and desk.asking is some(question) {
+      <Asking key={question} question={question}/>
+    }
+  </ol>
+}
+
+view Answered(answer: Answer) {
+  <li class="answered" class.unknown={answer is :unknown(_)}>
+    <button
+      class="plain"
+      aria-label="Change {answer.question().name}: {label(answer)}"
+      on.click={desk.reopen(answer.question())}
+    >
+      <span class="topic">{answer.question().name}</span>
+      <span class="given">{label(answer)}</span>
+      <span class="change"><Icon name={icons.pencil}/>"change"</span>
+    </button>
+  </li>
+}
+
+view Asking(question: Question) {
+  <li class="asking">
+    if supposition(question, desk.key.answers) is some(words) { <p class="supposing">{words}</p> }
+    <h2 id="step" tabindex="-1">{question.prompt}</h2>
+    <div class="choices" role="group" aria-labelledby="step">
+      for at, answer in choices(question) key at { <Choice answer={answer}/> }
+    </div>
+  </li>
+}
+
+view Choice(answer: Answer) {
+  live left = possible(desk.key.answering(answer).answers)
+  live outcome = if @left is [only] { "{only.title}" } else { "{@left.size} left" }
+
+  <button
+    class="plain choice"
+    class.unknown={answer is :unknown(_)}
+    aria-label={label(answer)}
+    aria-description={@outcome}
+    aria-current={desk.key.answers.has(answer)}
+    on.click={desk.give(answer)}
+  >
+    {label(answer)}
+    <span class="outcome">{@outcome}</span>
+  </button>
+}
+
+pub fn choices(question: Question) -> List<Answer> {
+  question.facts().map(fact => Answer.known(fact)) + [Answer.unknown(question)]
+}
+
+fn label(answer: Answer) -> Text {
+  if answer is :known(fact) { fact.label } else { "The script doesn’t say" }
+}
