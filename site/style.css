@@ -41,8 +41,6 @@ h1, h2, h3, p { margin: 0 }
   background: linear-gradient(to left, #5a40141c, transparent 1.75rem);
 }
 
-.sheet { display: grid; grid-template-columns: repeat(4, 1fr); gap: 1rem }
-
 .running-head { color: var(--red); font-size: 0.78rem; font-weight: normal; letter-spacing: 0.16em; line-height: 1.5; text-transform: uppercase }
 h1 { font-size: clamp(1.9rem, 2.9vw, 2.7rem); line-height: 1.2 }
 .lead { color: var(--faded); font-size: 1rem; font-style: italic }

@@ -1,10 +1,8 @@
 import icons { Icon }
 import ./desk
-import ./drawing { Specimen }
-import ./lettering { letter }
+import ./plate { Plate }
 import ./questions { Questions }
 import ./slip { Slip }
-import ./specimen { slant_of }
 
 view Page() {
   <main class="guide light">
@@ -18,15 +16,7 @@ view Page() {
       <Questions/>
       <Controls/>
     </div>
-    <div class="sheet">
-      for treatment in desk.remaining {
-        <Specimen
-          treatment={treatment}
-          rows={letter(desk.cue.wording, slant_of(treatment))}
-          is_off_panel={desk.is_off_panel}
-        />
-      }
-    </div>
+    <Plate/>
   </main>
 }
 

@@ -5,7 +5,7 @@ with test_tabs
 test "her words appear in every treatment" {
   tab = open_tab("/")
   tab.type("The line", "Get  down!")
-  expect tab.count(css(".specimen")) == 12
+  expect tab.count(css(".standing")) == 12
   expect tab.attribute(css(".as-burst"), "aria-label") == "Burst: Get  down!"
 }
 
@@ -19,14 +19,14 @@ test "each answer says what it would leave, and then leaves that" {
   tab = open_tab("/")
   expect tab.texts(css(".outcome")) == ["8 left", "3 left", "Caption", "12 left"]
   tab.click("Thought")
-  expect tab.count(css(".specimen")) == 3
+  expect tab.count(css(".standing")) == 3
   expect tab.is_focused(css("h2", text: "Is the speaker in the panel?"))
 }
 
 test "the key carries on past an unknown, and says what it's supposing" {
   tab = open_tab("/")
   tab.click("The script doesn’t say")
-  expect tab.count(css(".specimen")) == 12
+  expect tab.count(css(".standing")) == 12
   tab.click("In the panel")
   expect tab.texts(css(".supposing")) == ["Supposing it’s spoken aloud…"]
 }
@@ -59,4 +59,18 @@ test "a double click gives one answer" {
   tab = open_tab("/")
   tab.double_click("The script doesn’t say")
   expect tab.count(css(".given")) == 1
+}
+
+test "specimens drop away until one is named, and the plate says what took them" {
+  tab = open_tab("/")
+  tab.click("Thought")
+  tab.click("Out of the panel")
+  expect tab.texts(css(".standing .name")) == ["Telepathic balloon", "Inner-voice box"]
+  expect tab.texts(css(".tally")) == ["2 of 12 still possible"]
+  tab.click("Nobody hears it")
+  expect tab.texts(css(".tally")) == ["Identified: Inner-voice box"]
+  expect tab.texts(css(".ruled-out li"))[1..] == [
+    "“Out of the panel” ruled out Thought cloud",
+    "“Nobody hears it” ruled out Telepathic balloon",
+  ]
 }

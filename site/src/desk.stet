@@ -1,6 +1,9 @@
 // The state of the page: the line that's being worked on, and how far the key has got with it.
 import ./cue { Cue }
 import ./evidence { Answer, possible }
+import ./house_style { Treatment }
+import ./lettering { Row, letter }
+import ./specimen { slant_of }
 import ./key { Key, next_question }
 import ./script { Question }
 
@@ -19,6 +22,14 @@ pub var reopened: Question? = none
 pub live remaining = possible(@key.answers)
 pub live asking = if @reopened is none { next_question(@key.answers) } else { @reopened }
 pub live is_off_panel = @key.answers.has(:known(:off_panel))
+
+live shown_wording: Text = if @cue.has_words() { @cue.wording } else { "Your words go here." }
+live upright_rows = letter(@shown_wording, :upright)
+live italic_rows = letter(@shown_wording, :italic)
+
+pub fn rows_for(treatment: Treatment) -> List<Row> {
+  if slant_of(treatment) == :italic { @italic_rows } else { @upright_rows }
+}
 
 pub fn set_cue(typed: Cue) { @cue = typed }
 

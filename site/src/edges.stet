@@ -31,9 +31,9 @@ fn Edge.rise(self, turn: F64) -> F64 {
   match self {
     :scalloped => 0.17 * arch(turn * 12.0).pow(0.8)
     :spiked => (0.42 - 0.24 * arch(turn * 2.0)) * unevenness * (1.0 - arch(turn * 18.0))
-    :jagged => 0.09 * (2.0 * (turn * 36.0).floor_mod(1.0) - 1.0).abs()
+    :jagged => 0.13 * (2.0 * (turn * 30.0).floor_mod(1.0) - 1.0).abs()
     :wavy => 0.09 * arch(turn * 9.0).powi(2)
-    :trembling => 0.035 * arch(turn * 24.0).powi(2) + 0.025 * arch(turn * 45.0).powi(2)
+    :trembling => 0.03 * arch(turn * 15.0).powi(2) + 0.03 * arch(turn * 24.0).powi(2)
     :smooth | :ruled | :torn => 0.0
   }
 }

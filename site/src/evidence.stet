@@ -13,6 +13,10 @@ pub fn Answer.question(self) -> Question {
   }
 }
 
+pub fn Answer.label(self) -> Text {
+  if self is :known(fact) { fact.label } else { "The script doesn’t say" }
+}
+
 pub fn Answer.allows(self, scene: Scene) -> Bool {
   match self {
     :known(fact) => scene.answer_to(fact.question) == fact

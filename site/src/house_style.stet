@@ -16,6 +16,9 @@ pub table Treatment | title: Str {
   caption           | "Caption"
 }
 
+// Its figure's number on the plate.
+pub fn Treatment.number(self) -> Int { Int(self) + 1 }
+
 // The key and the note to the writer are both worked out from this table.
 table choose(voice: Fact, place: Fact, route: Fact, delivery: Fact, audience: Fact) -> Treatment {
   :narrated | _         | _      | _        | _     => :caption

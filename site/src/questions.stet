@@ -26,11 +26,11 @@ view Answered(answer: Answer) {
   <li class="answered" class.unknown={answer is :unknown(_)}>
     <button
       class="plain"
-      aria-label="Change {answer.question().name}: {label(answer)}"
+      aria-label="Change {answer.question().name}: {answer.label()}"
       on.click={desk.reopen(answer.question())}
     >
       <span class="topic">{answer.question().name}</span>
-      <span class="given">{label(answer)}</span>
+      <span class="given">{answer.label()}</span>
       <span class="change"><Icon name={icons.pencil}/>"change"</span>
     </button>
   </li>
@@ -53,20 +53,16 @@ view Choice(answer: Answer) {
   <button
     class="plain choice"
     class.unknown={answer is :unknown(_)}
-    aria-label={label(answer)}
+    aria-label={answer.label()}
     aria-description={@outcome}
     aria-current={desk.key.answers.has(answer)}
     on.click={desk.give(answer)}
   >
-    {label(answer)}
+    {answer.label()}
     <span class="outcome">{@outcome}</span>
   </button>
 }
 
 pub fn choices(question: Question) -> List<Answer> {
   question.facts().map(fact => Answer.known(fact)) + [Answer.unknown(question)]
-}
-
-fn label(answer: Answer) -> Text {
-  if answer is :known(fact) { fact.label } else { "The script doesn’t say" }
 }

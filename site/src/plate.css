@@ -1,0 +1,59 @@
+.plate { position: sticky; top: 0; align-self: start; padding: 1.5rem 2rem; container-type: inline-size }
+
+header {
+  display: flex;
+  flex-wrap: wrap;
+  gap: 0 1rem;
+  align-items: baseline;
+  justify-content: space-between;
+  margin: 0 calc(var(--gutter) / 2) 1rem;
+  padding-bottom: 0.3rem;
+  border-bottom: 3px double var(--rule);
+}
+
+.tally { font-size: 1rem; font-style: italic }
+.plate { --gutter: 1rem; --legend: 2.5rem; --most-columns: 4; --most-height: max(26rem, 100dvh - 12rem) }
+
+/* Seats are placed by arithmetic and not by a grid, so that they can glide and grow as others go.
+   They take two rows where they can. */
+.seats, .seat {
+  --columns: min(var(--count), max(2, round(up, var(--count) / 2, 1)), var(--most-columns));
+  --rows: round(up, var(--count) / var(--columns), 1);
+  --width: min(100cqw / var(--columns), (var(--most-height) / var(--rows) - var(--legend)) * 1.25 + var(--gutter));
+  --height: calc((var(--width) - var(--gutter)) * 0.8 + var(--legend));
+  --glide: 0.6s cubic-bezier(0.5, 0, 0.2, 1) 0.15s;
+}
+
+.seats { position: relative; height: calc(var(--rows) * var(--height)); margin: 0; padding: 0; list-style: none; transition: height var(--glide) }
+
+.seat {
+  --row: round(down, var(--position) / var(--columns), 1);
+  --column: calc(var(--position) - var(--row) * var(--columns));
+  --in-row: min(var(--columns), var(--count) - var(--row) * var(--columns));
+  position: absolute;
+  top: calc(var(--row) * var(--height));
+  left: calc(50cqw + (var(--column) - var(--in-row) / 2) * var(--width));
+  width: var(--width);
+  margin: 0;
+  padding-inline: calc(var(--gutter) / 2);
+  transition: top var(--glide), left var(--glide), width var(--glide), opacity 0.45s ease-in, transform 0.45s ease-in, visibility 0.45s;
+}
+
+.gone { visibility: hidden; opacity: 0; transform: translateY(4rem) rotate(7deg) scale(0.85) }
+.gone:nth-child(odd) { transform: translateY(5rem) rotate(-9deg) scale(0.85) }
+
+.legend { display: block; padding-top: 0.3rem; font-size: 1rem; line-height: 1.15; text-align: center }
+.legend b { margin-right: 0.4em; color: var(--red) }
+.name { font-style: italic }
+
+.ruled-out { margin: 0 calc(var(--gutter) / 2); padding: 0; color: var(--faded); font-size: 0.9rem; list-style: none; text-align: center }
+.ruled-out li { margin: 0 }
+
+@media (width < 56rem) {
+  .plate { position: static; padding: 0.5rem 0.75rem 1.5rem; --gutter: 0.5rem; --most-height: 100rem }
+}
+
+@media (width < 36rem) {
+  .plate { --most-columns: 3 }
+  .legend { font-size: 0.82rem }
+}

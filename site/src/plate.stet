@@ -1,0 +1,59 @@
+// The plate, on which her words appear in every treatment that's still possible.
+import ./desk
+import ./drawing { Specimen }
+import ./house_style { Treatment }
+import ./seating { Seat, seat }
+
+pub view Plate() {
+  live seats = Treatment.all.map(treatment => seat(treatment, desk.key.answers))
+
+  <section class="plate" aria-label="Specimens">
+    <header>
+      <h2 class="running-head">"Plate I · The house style"</h2>
+      <p class="tally" role="status">
+        if desk.remaining is [only] {
+          "Identified: {only.title}"
+        } else {
+          "{desk.remaining.size} of {Treatment.all.size} still possible"
+        }
+      </p>
+    </header>
+    <ul class="seats" style.--count={desk.remaining.size}>
+      for place in @seats key place.treatment { <Seated place={place}/> }
+    </ul>
+    <RuledOut seats={@seats}/>
+  </section>
+}
+
+view Seated(place: Seat) {
+  live treatment = place.treatment
+  live is_gone = place.ruled_out_by is not none
+
+  <li
+    class={if @is_gone { "seat gone" } else { "seat standing" }}
+    inert={@is_gone}
+    style.--position={place.position}
+    style.--count={place.count}
+  >
+    <Specimen
+      treatment={@treatment}
+      rows={desk.rows_for(@treatment)}
+      is_off_panel={desk.is_off_panel}
+    />
+    <span class="legend">
+      <b>{@treatment.number()}</b> <span class="name">{@treatment.title}</span>
+    </span>
+  </li>
+}
+
+view RuledOut(seats: [Seat]) {
+  <ul class="ruled-out" aria-label="Ruled out">
+    for answer in desk.key.answers key answer.question() {
+      gone = seats.filter(place => place.ruled_out_by == answer)
+      if gone.is_empty() { continue }
+      <li>
+        "“{answer.label()}” ruled out " <i>{gone.map(place => place.treatment.title).join(", ")}</i>
+      </li>
+    }
+  </ul>
+}
