@@ -1,4 +1,6 @@
 import icons { Icon }
+import widgets/toasts
+import ./verdict { Verdict }
 import ./desk
 import ./plate { Plate }
 import ./questions { Questions }
@@ -14,9 +16,11 @@ view Page() {
       </header>
       <Slip/>
       <Questions/>
+      if desk.asking is none { <Verdict/> }
       <Controls/>
     </div>
     <Plate/>
+    <toasts.ToastList/>
   </main>
 }
 

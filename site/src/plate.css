@@ -12,7 +12,7 @@ header {
 }
 
 .tally { font-size: 1rem; font-style: italic }
-.plate { --gutter: 1rem; --legend: 2.5rem; --most-columns: 4; --most-height: max(26rem, 100dvh - 12rem) }
+.plate { --gutter: 1rem; --legend: 3.7rem; --most-columns: 4; --most-height: max(26rem, 100dvh - 12rem) }
 
 /* Seats are placed by arithmetic and not by a grid, so that they can glide and grow as others go.
    They take two rows where they can. */
@@ -44,7 +44,8 @@ header {
 
 .legend { display: block; padding-top: 0.3rem; font-size: 1rem; line-height: 1.15; text-align: center }
 .legend b { margin-right: 0.4em; color: var(--red) }
-.name { font-style: italic }
+.name { font-weight: bold }
+.legend small { display: block; margin-top: 0.1rem; color: var(--faded); font-size: 0.88em; font-style: italic; line-height: inherit }
 
 .ruled-out { margin: 0 calc(var(--gutter) / 2); padding: 0; color: var(--faded); font-size: 0.9rem; list-style: none; text-align: center }
 .ruled-out li { margin: 0 }

@@ -1,6 +1,7 @@
 // The plate, on which her words appear in every treatment that's still possible.
 import ./desk
 import ./drawing { Specimen }
+import ./field_notes { gloss }
 import ./house_style { Treatment }
 import ./seating { Seat, seat }
 
@@ -42,6 +43,7 @@ view Seated(place: Seat) {
     />
     <span class="legend">
       <b>{@treatment.number()}</b> <span class="name">{@treatment.title}</span>
+      <small>{gloss(@treatment)}</small>
     </span>
   </li>
 }

@@ -39,7 +39,7 @@ pub fn draft_note(cue: Cue, answers: [Answer]) -> Text? {
   if cue.has_words() { lines.push("“{cue.wording}”") }
   if not lines.is_empty() { lines.push("") }
 
-  lines.push("So that I can give this line the right balloon:")
+  lines.push("Before I choose a balloon for this:")
   for at, sentence in sentences {
     lines.push(if sentences.size == 1 { sentence } else { "{at + 1}. {sentence}" })
   }

@@ -16,7 +16,7 @@ test "the note quotes the line, and asks the one thing that's missing" {
     4.2, Mara (off, faint):
     “Down  HERE…”
 
-    So that I can give this line the right balloon:
+    Before I choose a balloon for this:
     Is it heard through the open air, through a wall or door, or over a radio or phone?
     """
 }
@@ -24,7 +24,7 @@ test "the note quotes the line, and asks the one thing that's missing" {
 test "a question that depends on another says so" {
   answers: List<Answer> = [:known(:spoken), :unknown(:place), :unknown(:route), :known(:faint)]
   expect draft_note(Cue {}, answers) == """
-    So that I can give this line the right balloon:
+    Before I choose a balloon for this:
     1. Is it heard through the open air, through a wall or door, or over a radio or phone?
     2. If it’s heard through the open air: is the speaker in the panel or out of it?
     """
