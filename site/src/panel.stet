@@ -20,12 +20,15 @@ pub fn Panel.around(body: Rect, least_width: Int) -> Panel {
   Panel { border: Rect { left, top, right: left + width, bottom } }
 }
 
-pub fn Panel.scale(self) -> F64 { F64(@border.width()) / F64(sheet_width) }
-
 // A length on the sheet, in the balloon's units.
 pub fn Panel.scaled(self, length: Int) -> Int { length * @border.width() / sheet_width }
 
 // A point on the sheet, in the balloon's units.
 pub fn Panel.spot(self, x: Int, y: Int) -> Point {
   Point { x: @border.left + @scaled(x), y: @border.top + @scaled(y) }
+}
+
+// An SVG transform, for art that's drawn in the sheet's units.
+pub fn Panel.sheet_at(self, origin: Point) -> Text {
+  "translate({origin.x} {origin.y}) scale({F64(@border.width()) / F64(sheet_width)})"
 }

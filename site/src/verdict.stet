@@ -1,7 +1,7 @@
 // Where the key ends: with a name, or with a note to the writer.
 import icons { Icon }
 import widgets/toasts
-import ./account { FieldNotes }
+import ./account { Account }
 import ./desk
 import ./query { draft_note }
 
@@ -12,7 +12,7 @@ pub view Verdict() {
         <p class="running-head">"Identified · Figure {only.number()}"</p>
         <h2 id="step" tabindex="-1">{only.title}</h2>
       </hgroup>
-      <FieldNotes treatment={only}/>
+      <Account treatment={only}/>
       if desk.key.answers.any(answer => answer is :unknown(_)) {
         <p class="no-query">
           "No need to ask the writer: what the script leaves out makes no difference."

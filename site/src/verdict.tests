@@ -44,3 +44,19 @@ test "the note follows the slip as it's edited" {
   expect tab.has_text(css(".note"), "“<b>Oh.</b>”")
   expect tab.has_text(css(".note"), "Is Ivo in the panel or out of it?")
 }
+
+test "the named balloon can be saved, with its lettering and without the scenery" {
+  tab = open_tab("/")
+  tab.type("The line", "Shh")
+  for label in ["Spoken aloud", "In the panel", "Through the open air", "Faint or whispered"] {
+    tab.click(label)
+  }
+
+  tab.click("Save the balloon as SVG")
+  [file] = tab.downloads() else panic("there should be one download")
+  expect file.name == "whisper.svg"
+  svg = file.text()
+  expect svg.contains(`xmlns="http://www.w3.org/2000/svg"`) and svg.contains(`dasharray="36 34"`)
+  expect svg.contains(tab.attribute(css(".as-whisper .hand"), "d") else "no lettering")
+  expect not svg.contains("scenery")
+}
