@@ -74,3 +74,12 @@ test "specimens drop away until one is named, and the plate says what took them"
     "“Nobody hears it” ruled out Telepathic balloon",
   ]
 }
+
+test "a specimen can be looked at closely, which answers nothing" {
+  tab = open_tab("/")
+  tab.click("Look closer: Radio balloon")
+  expect tab.has_text(css("dialog"), "a lightning bolt for a tail")
+  expect tab.count(css("dialog .as-radio")) == 1
+  tab.press("escape")
+  expect tab.count(css("dialog")) == 0 and tab.count(css(".standing")) == 12
+}

@@ -39,6 +39,9 @@ header {
   transition: top var(--glide), left var(--glide), width var(--glide), opacity 0.45s ease-in, transform 0.45s ease-in, visibility 0.45s;
 }
 
+.seat button { display: block; width: 100%; padding: 0; background: none; cursor: zoom-in; transition: opacity 0.25s, translate 0.15s }
+.seat button:hover { translate: 0 -3px }
+
 .gone { visibility: hidden; opacity: 0; transform: translateY(4rem) rotate(7deg) scale(0.85) }
 .gone:nth-child(odd) { transform: translateY(5rem) rotate(-9deg) scale(0.85) }
 

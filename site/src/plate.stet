@@ -1,4 +1,5 @@
 // The plate, on which her words appear in every treatment that's still possible.
+import ./closer_look { CloserLook }
 import ./desk
 import ./drawing { Specimen }
 import ./field_notes { gloss }
@@ -6,6 +7,7 @@ import ./house_style { Treatment }
 import ./seating { Seat, seat }
 
 pub view Plate() {
+  var examined: Treatment? = none
   live seats = Treatment.all.map(treatment => seat(treatment, desk.key.answers))
 
   <section class="plate" aria-label="Specimens">
@@ -20,13 +22,18 @@ pub view Plate() {
       </p>
     </header>
     <ul class="seats" style.--count={desk.remaining.size}>
-      for place in @seats key place.treatment { <Seated place={place}/> }
+      for place in @seats key place.treatment {
+        <Seated place={place} on.examine={@examined = place.treatment}/>
+      }
     </ul>
     <RuledOut seats={@seats}/>
   </section>
+  if @examined is some(treatment) {
+    <CloserLook treatment={treatment} on.close={@examined = none}/>
+  }
 }
 
-view Seated(place: Seat) {
+view Seated(place: Seat, on.examine) {
   live treatment = place.treatment
   live is_gone = place.ruled_out_by is not none
 
@@ -36,15 +43,17 @@ view Seated(place: Seat) {
     style.--position={place.position}
     style.--count={place.count}
   >
-    <Specimen
-      treatment={@treatment}
-      rows={desk.rows_for(@treatment)}
-      is_off_panel={desk.is_off_panel}
-    />
-    <span class="legend">
-      <b>{@treatment.number()}</b> <span class="name">{@treatment.title}</span>
-      <small>{gloss(@treatment)}</small>
-    </span>
+    <button class="plain" aria-label="Look closer: {@treatment.title}" on.click={on.examine()}>
+      <Specimen
+        treatment={@treatment}
+        rows={desk.rows_for(@treatment)}
+        is_off_panel={desk.is_off_panel}
+      />
+      <span class="legend">
+        <b>{@treatment.number()}</b> <span class="name">{@treatment.title}</span>
+        <small>{gloss(@treatment)}</small>
+      </span>
+    </button>
   </li>
 }
 
