@@ -83,3 +83,15 @@ test "a specimen can be looked at closely, which answers nothing" {
   tab.press("escape")
   expect tab.count(css("dialog")) == 0 and tab.count(css(".standing")) == 12
 }
+
+test "pointing at an answer fades just what it would rule out" {
+  tab = open_tab("/")
+  tab.click("Thought")
+  tab.hover("In the panel")
+  expect tab.texts(css(".doubtful .name")) == ["Inner-voice box"]
+  tab.hover("The script doesn’t say")
+  expect tab.count(css(".doubtful")) == 0
+  tab.hover("In the panel")
+  tab.hover(css("h1"))
+  expect tab.count(css(".doubtful")) == 0
+}

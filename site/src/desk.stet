@@ -19,7 +19,11 @@ pub var key = Key.afresh([])
 // An earlier question whose answer she's thinking of changing.
 pub var reopened: Question? = none
 
+// The answer under her pointer. The plate fades whatever it would rule out.
+var considered: Answer? = none
+
 pub live remaining = possible(@key.answers)
+pub live would_remain = if @considered is some(answer) { left_by(answer) } else { @remaining }
 pub live asking = if @reopened is none { next_question(@key.answers) } else { @reopened }
 pub live is_off_panel = @key.answers.has(:known(:off_panel))
 
@@ -33,6 +37,10 @@ pub fn rows_for(treatment: Treatment) -> List<Row> {
 
 pub fn set_cue(typed: Cue) { @cue = typed }
 
+pub fn left_by(answer: Answer) -> List<Treatment> { possible(@key.answering(answer).answers) }
+
+pub fn consider(answer: Answer?) { @considered = answer }
+
 pub fn give(answer: Answer) { move_to(@key.answering(answer)) }
 
 pub fn step_back() { move_to(@key.without_last()) }
@@ -41,6 +49,7 @@ pub fn start_again() { move_to(Key.afresh([])) }
 
 pub fn reopen(question: Question?) {
   @reopened = question
+  @considered = none
   Window.focus("step")
 }
 

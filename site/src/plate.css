@@ -42,6 +42,7 @@ header {
 .seat button { display: block; width: 100%; padding: 0; background: none; cursor: zoom-in; transition: opacity 0.25s, translate 0.15s }
 .seat button:hover { translate: 0 -3px }
 
+.doubtful button { opacity: 0.35; transition-delay: 0.3s }
 .gone { visibility: hidden; opacity: 0; transform: translateY(4rem) rotate(7deg) scale(0.85) }
 .gone:nth-child(odd) { transform: translateY(5rem) rotate(-9deg) scale(0.85) }
 

@@ -39,6 +39,7 @@ view Seated(place: Seat, on.examine) {
 
   <li
     class={if @is_gone { "seat gone" } else { "seat standing" }}
+    class.doubtful={not @is_gone and not desk.would_remain.has(@treatment)}
     inert={@is_gone}
     style.--position={place.position}
     style.--count={place.count}

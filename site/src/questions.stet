@@ -1,7 +1,7 @@
 // The key as she sees it: the answers so far, and the question in hand.
 import icons { Icon }
 import ./desk
-import ./evidence { Answer, possible }
+import ./evidence { Answer }
 import ./query { supposition }
 import ./script { Question }
 
@@ -47,7 +47,7 @@ view Asking(question: Question) {
 }
 
 view Choice(answer: Answer) {
-  live left = possible(desk.key.answering(answer).answers)
+  live left = desk.left_by(answer)
   live outcome = if @left is [only] { "{only.title}" } else { "{@left.size} left" }
 
   <button
@@ -57,6 +57,10 @@ view Choice(answer: Answer) {
     aria-description={@outcome}
     aria-current={desk.key.answers.has(answer)}
     on.click={desk.give(answer)}
+    on.pointermove={if not event.touch { desk.consider(answer) }}
+    on.pointerleave={desk.consider(none)}
+    on.focus={desk.consider(answer)}
+    on.blur={desk.consider(none)}
   >
     {answer.label()}
     <span class="outcome">{@outcome}</span>
