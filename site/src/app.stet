@@ -16,7 +16,7 @@ view Page() {
       </header>
       <Slip/>
       <Questions/>
-      if desk.asking is none { <Verdict/> }
+      if desk.reopened is none { <Verdict/> }
       <Controls/>
     </div>
     <Plate/>

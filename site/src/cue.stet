@@ -1,7 +1,13 @@
+import json { Json }
 import unicode
 
 // A line of script, just as the letterer typed it.
-pub data Cue { wording: Text = "", speaker: Text = "", direction: Text = "", location: Text = "" }
+pub data Cue is Json {
+  wording: Text = "",
+  speaker: Text = "",
+  direction: Text = "",
+  location: Text = "",
+}
 
 pub fn Cue.has_words(self) -> Bool { not unicode.trim(@wording).is_empty() }
 

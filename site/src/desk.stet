@@ -1,20 +1,31 @@
 // The state of the page: the line that's being worked on, and how far the key has got with it.
+import storage
 import ./cue { Cue }
 import ./evidence { Answer, possible }
 import ./house_style { Treatment }
 import ./lettering { Row, letter }
 import ./specimen { slant_of }
 import ./key { Key, next_question }
+import ./notebook { Entry, Notebook }
 import ./script { Question }
 
-pub var cue = Cue {
+const first_cue = Cue {
   wording: "Is anybody still down there?",
   speaker: "Mara",
   direction: "off, faint",
   location: "Page 4, panel 2",
 }
 
-pub var key = Key.afresh([])
+live saved = storage.slot(
+  "notebook",
+  Notebook { entries: [Entry { cue: first_cue }] },
+  on.outside_change: forget_gestures(),
+)
+
+pub live notebook = @saved.value
+pub live entry = @notebook.entries[@notebook.open]
+pub live cue = @entry.cue
+pub live key = @entry.key()
 
 // An earlier question whose answer she's thinking of changing.
 pub var reopened: Question? = none
@@ -35,7 +46,7 @@ pub fn rows_for(treatment: Treatment) -> List<Row> {
   if slant_of(treatment) == :italic { @italic_rows } else { @upright_rows }
 }
 
-pub fn set_cue(typed: Cue) { @cue = typed }
+pub fn set_cue(typed: Cue) { @saved.change(it => it.entries[it.open].cue = typed) }
 
 pub fn left_by(answer: Answer) -> List<Treatment> { possible(@key.answering(answer).answers) }
 
@@ -53,7 +64,12 @@ pub fn reopen(question: Question?) {
   Window.focus("step")
 }
 
+fn forget_gestures() {
+  @reopened = none
+  @considered = none
+}
+
 fn move_to(next: Key) {
-  @key = next
+  @saved.change(it => it.entries[it.open].answers = next.answers)
   reopen(none)
 }

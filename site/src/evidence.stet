@@ -1,10 +1,12 @@
 // What follows from the letterer's answers: the treatments that are left, and the questions that
 // could still tell them apart.
+import json { Json }
 import ./house_style { Treatment, treatment_for }
 import ./script { Fact, Question, Scene, all_scenes, is_listed }
 
 // `unknown` is "the script doesn't say".
 pub type Answer = known(Fact) | unknown(Question)
+pub Answer is Json
 
 pub fn Answer.question(self) -> Question {
   match self {

@@ -1,4 +1,5 @@
 // What a script can say about a line, and what it can leave unsaid.
+import json { Json }
 
 // The key asks these in this order.
 pub table Question | prompt: Str {
@@ -25,6 +26,9 @@ pub table Fact | question: Question | label: Str {
   unheard      | :audience          | "Nobody hears it"
   sent         | :audience          | "It’s sent mind to mind"
 }
+
+pub Question is Json
+pub Fact is Json
 
 pub fn Question.facts(self) -> List<Fact> { Fact.all.filter(fact => fact.question == self) }
 

@@ -1,0 +1,51 @@
+// The lines that she has looked up, which are kept because a writer can take days to reply.
+import json { Json }
+import ./cue { Cue }
+import ./evidence { Answer, possible }
+import ./house_style { Treatment }
+import ./key { Key, next_question }
+import ./query { draft_note }
+
+pub data Entry is Json { cue: Cue = Cue {}, answers: List<Answer> = [] }
+
+pub type Outcome = unfinished | named(Treatment) | queried(note: Text)
+
+// Saved answers are put through the key again, so even ones that were edited by hand make sense.
+pub fn Entry.key(self) -> Key { Key.afresh(@answers) }
+
+pub fn Entry.outcome(self) -> Outcome {
+  answers = @key().answers
+  if next_question(answers) is not none { return :unfinished }
+  if possible(answers) is [only] { return :named(only) }
+  :queried(draft_note(@cue, answers) else panic("some question tells any two treatments apart"))
+}
+
+// `open` is the position of the entry that's on the desk.
+pub data Notebook is Json { entries: List<Entry>, open: Int = 0 } where 0 <= open < entries.size
+
+pub fn Notebook.turn_to_blank(edit self) {
+  claim @entries[@open] == Entry {}
+  claim every at, entry in old @entries { @entries[at] == entry }
+
+  if @entries.last() != Entry {} { @entries.push(Entry {}) }
+  @open = @entries.size - 1
+}
+
+// The only entry can't be removed, since the desk always has one.
+pub fn Notebook.remove(edit self, at: Int) -> Entry? {
+  if @entries.size == 1 or not 0 <= at < @entries.size { return none }
+  if at < @open or @open == @entries.size - 1 { @open -= 1 }
+  @entries.remove(at)
+}
+
+pub fn Notebook.put_back(edit self, entry: Entry, was_at: Int) {
+  claim @entries[@open] == old @entries[@open]
+
+  at = was_at.clamp(0, @entries.size)
+  @entries.insert(at, entry)
+  if at <= @open { @open += 1 }
+}
+
+pub fn Notebook.notes(self) -> List<Text> {
+  @entries.filter_map(entry => if entry.outcome() is :queried(note) { some(note) } else { none })
+}

@@ -1,0 +1,21 @@
+fn line(wording: Str) -> Entry { Entry { cue: Cue { wording } } }
+
+test "removing another line leaves the open one open, and removing that opens a neighbor" {
+  (open, removed, expected) = each((1, 0, "b"), (1, 2, "b"), (2, 0, "c"), (1, 1, "c"), (2, 2, "b"))
+  var notebook = Notebook { entries: [line("a"), line("b"), line("c")], open }
+  expect notebook.remove(removed) is not none
+  expect notebook.entries[notebook.open] == line(expected)
+}
+
+test "asking twice for a blank line adds one" {
+  var notebook = Notebook { entries: [line("a")] }
+  expect notebook.remove(0) is none
+  notebook.turn_to_blank()
+  notebook.turn_to_blank()
+  expect notebook == Notebook { entries: [line("a"), Entry {}], open: 1 }
+}
+
+test "saved answers that are jumbled or at odds are put right" {
+  entry = Entry { answers: [:known(:radio), :known(:narrated), :known(:spoken)] }
+  expect entry.key().answers == [:known(:narrated)] and entry.outcome() == :named(:caption)
+}
