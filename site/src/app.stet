@@ -2,6 +2,7 @@ import icons { Icon }
 import widgets/toasts
 import ./verdict { Verdict }
 import ./desk
+import ./lines { Lines }
 import ./plate { Plate }
 import ./questions { Questions }
 import ./slip { Slip }
@@ -18,6 +19,7 @@ view Page() {
       <Questions/>
       if desk.reopened is none { <Verdict/> }
       <Controls/>
+      if desk.notebook.entries.size > 1 { <Lines/> }
     </div>
     <Plate/>
     <toasts.ToastList/>
@@ -25,13 +27,17 @@ view Page() {
 }
 
 view Controls() {
-  if desk.key.answers.is_empty() { return }
+  live is_at_start = desk.key.answers.is_empty()
+
   <div class="row">
-    <button class="ghost small" on.click={desk.step_back()}>
+    <button class="ghost small" disabled={@is_at_start} on.click={desk.step_back()}>
       <Icon name={icons.arrow_left}/>"Back"
     </button>
-    <button class="ghost small" on.click={desk.start_again()}>
+    <button class="ghost small" disabled={@is_at_start} on.click={desk.start_again()}>
       <Icon name={icons.rotate_ccw}/>"Start again"
+    </button>
+    <button class="ghost small end" on.click={desk.start_new_line()}>
+      <Icon name={icons.plus}/>"Next line"
     </button>
   </div>
 }

@@ -1,5 +1,6 @@
 // The state of the page: the line that's being worked on, and how far the key has got with it.
 import storage
+import widgets/toasts
 import ./cue { Cue }
 import ./evidence { Answer, possible }
 import ./house_style { Treatment }
@@ -64,6 +65,28 @@ pub fn reopen(question: Question?) {
   Window.focus("step")
 }
 
+pub fn start_new_line() {
+  @saved.change(it => it.turn_to_blank())
+  forget_gestures()
+  Window.focus("wording")
+}
+
+pub fn turn_to(at: Int) {
+  // Another tab may just have removed the line.
+  @saved.change(it => if at < it.entries.size { it.open = at })
+  reopen(none)
+}
+
+pub action remove_line(at: Int) {
+  overlap if running
+
+  removed = @saved.change(it => it.remove(at)) else return
+  forget_gestures()
+  if await toasts.show_with_button("The line was removed.", "Undo") {
+    @saved.change(it => it.put_back(removed, at))
+  }
+}
+
 fn forget_gestures() {
   @reopened = none
   @considered = none
@@ -72,4 +95,14 @@ fn forget_gestures() {
 fn move_to(next: Key) {
   @saved.change(it => it.entries[it.open].answers = next.answers)
   reopen(none)
+}
+
+pub action copy_note(note: Text) {
+  queue if running
+
+  if await Clipboard.write(note) {
+    toasts.show("Copied, ready to send to the writer.", kind: :success)
+  } else {
+    toasts.show("This browser wouldn’t copy it. Select the note and copy it by hand.", kind: :error)
+  }
 }

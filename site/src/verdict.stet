@@ -1,6 +1,5 @@
 // Where the key ends: with a name, or with a note to the writer.
 import icons { Icon }
-import widgets/toasts
 import ./account { Account }
 import ./desk
 import ./house_style { Treatment }
@@ -30,21 +29,11 @@ view Queried(note: Str) {
   <section class="verdict open">
     <header>
       <h2 id="step" tabindex="-1">"A query for the writer"</h2>
-      <button class="primary small" on.click={copy_note(note)}>
+      <button class="primary small" on.click={desk.copy_note(note)}>
         <Icon name={icons.clipboard}/>"Copy note"
       </button>
     </header>
     <p class="note">{note}</p>
     <p class="afterward">"When the reply comes, change the answers in blue."</p>
   </section>
-}
-
-pub action copy_note(note: Text) {
-  queue if running
-
-  if await Clipboard.write(note) {
-    toasts.show("Copied, ready to send to the writer.", kind: :success)
-  } else {
-    toasts.show("This browser wouldn’t copy it. Select the note and copy it by hand.", kind: :error)
-  }
 }

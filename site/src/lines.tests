@@ -1,0 +1,58 @@
+import test_tabs { css, open_tab }
+
+with test_tabs
+
+const unknown = "The script doesn’t say"
+
+test "a queried line waits in the notebook until the writer replies" {
+  tab = open_tab("/")
+  for label in ["Thought", unknown, "Nobody hears it", "Next line"] { tab.click(label) }
+  expect tab.is_focused("The line") and tab.value("The line") == ""
+  expect tab.count(css(".standing")) == 12
+  tab.type("The line", "Later.")
+  expect tab.texts(css(".result")) == ["Ask the writer", "Unfinished"]
+  tab.click("Neither: it’s narration")
+  tab.click(css(".lines li:first-child .entry"))
+  expect tab.value("Speaker") == "Mara"
+  tab.click("Change place: {unknown}")
+  tab.click("In the panel")
+  expect tab.texts(css(".words")) == ["Is anybody still down there?", "Later."]
+  expect tab.texts(css(".result")) == ["Thought cloud", "Caption"]
+}
+
+test "the queries are copied together, without any for an unfinished line" {
+  tab = open_tab("/")
+  for label in ["Thought", unknown, "Nobody hears it", "Next line"] { tab.click(label) }
+  for label in ["Thought", "In the panel", unknown, "Next line", unknown] { tab.click(label) }
+  tab.click("Copy 2 queries as one note")
+  expect (tab.copied() else "").lines().filter(line => line.starts_with("Is "))
+    == ["Is Mara in the panel or out of it?", "Is it a private thought or sent mind to mind?"]
+}
+
+test "a removed line can be brought back, with its answers" {
+  tab = open_tab("/")
+  for label in ["Neither: it’s narration", "Next line", "Remove line 1"] { tab.click(label) }
+  expect tab.count(css(".result")) == 0
+  tab.click("Undo")
+  expect tab.texts(css(".result")) == ["Caption", "Unfinished"]
+}
+
+test "a double click removes one line" {
+  tab = open_tab("/")
+  for wording in ["Two", "Three"] {
+    tab.click("Next line")
+    tab.type("The line", wording)
+  }
+
+  tab.double_click("Remove line 1")
+  expect tab.texts(css(".words")) == ["Two", "Three"]
+}
+
+test "moving to the next line gives up a change that was half made" {
+  tab = open_tab("/")
+  for label in ["Thought", "In the panel", "Change place: In the panel", "Next line"] {
+    tab.click(label)
+  }
+
+  expect tab.texts(css("#step")) == ["Is it spoken or thought?"]
+}
