@@ -2,13 +2,14 @@ import icons { Icon }
 import widgets/toasts
 import ./verdict { Verdict }
 import ./desk
+import ./keyboard
 import ./lines { Lines }
 import ./plate { Plate }
 import ./questions { Questions }
 import ./slip { Slip }
 
 view Page() {
-  <main class="guide light">
+  <main class="guide light" on.keydown={keyboard.press(event)}>
     <div class="text-page">
       <header>
         <p class="running-head">"A field guide for letterers"</p>

@@ -8,6 +8,10 @@ import ./script { Fact, Question, Scene, all_scenes, is_listed }
 pub type Answer = known(Fact) | unknown(Question)
 pub Answer is Json
 
+pub fn choices(question: Question) -> List<Answer> {
+  question.facts().map(fact => Answer.known(fact)) + [Answer.unknown(question)]
+}
+
 pub fn Answer.question(self) -> Question {
   match self {
     :known(fact) => fact.question

@@ -1,4 +1,4 @@
-import ./evidence { fits, possible }
+import ./evidence { choices, fits, possible }
 import ./house_style { treatment_for }
 import ./key { next_question }
 import ./script { all_scenes }
@@ -38,8 +38,7 @@ test "an unknown that couldn't change the balloon isn't asked" {
 
 fn endings(answers: [Answer]) -> List<List<Answer>> {
   question = next_question(answers) else return [answers]
-  choices = question.facts().map(fact => Answer.known(fact)) + [Answer.unknown(question)]
-  choices.flat_map(choice => endings(answers + [choice]))
+  choices(question).flat_map(choice => endings(answers + [choice]))
 }
 
 test "on every way through the key, a writer who answers just what the note asks settles it" {

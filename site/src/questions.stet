@@ -1,7 +1,7 @@
 // The key as she sees it: the answers so far, and the question in hand.
 import icons { Icon }
 import ./desk
-import ./evidence { Answer }
+import ./evidence { Answer, choices }
 import ./query { supposition }
 import ./script { Question }
 
@@ -65,8 +65,4 @@ view Choice(answer: Answer) {
     {answer.label()}
     <span class="outcome">{@outcome}</span>
   </button>
-}
-
-pub fn choices(question: Question) -> List<Answer> {
-  question.facts().map(fact => Answer.known(fact)) + [Answer.unknown(question)]
 }
