@@ -13,6 +13,7 @@ pub view Specimen(treatment: Treatment, rows: [Row], is_off_panel: Bool) {
   live balloon = Balloon.around(rows, shape_of(treatment, is_off_panel))
   live border = @balloon.panel.border
   live ink = ink_of(treatment)
+  live dash = @balloon.panel.scaled(10)
   live points = @balloon.outline.map(point => "{point.x},{point.y}").join(" ")
 
   <svg
@@ -27,26 +28,27 @@ pub view Specimen(treatment: Treatment, rows: [Row], is_off_panel: Bool) {
     <g class="backdrop" transform={@balloon.panel.sheet_at(@border.top_left())}>
       <Scenery treatment={treatment} is_off_panel={is_off_panel}/>
     </g>
-    <g fill={@ink.fill} stroke-width={@ink.outline_width}>
+    <g fill={@ink.fill} stroke-width={@ink.outline_width + @balloon.extra_weight}>
       if treatment == :telepathy {
         // Thin dashes in a very wide line come out as rays.
         <polygon
           points={@points}
           stroke={@ink.fill}
-          stroke-width="76"
-          stroke-dasharray="9 30"
+          stroke-width={@balloon.panel.scaled(24)}
+          stroke-dasharray="{@dash / 3} {@dash}"
           stroke-linecap="butt"
         />
       }
       <polygon
         class="outline"
         points={@points}
-        stroke-dasharray={if @ink.is_dashed { "36 34" } else { "none" }}
+        stroke-dasharray={if @ink.is_dashed { "{@dash}" } else { "none" }}
       />
       <Ornaments treatment={treatment} body={@balloon.body} panel={@balloon.panel}/>
     </g>
     <g
       font-family="sans-serif"
+      font-weight={if treatment == :burst { "bold" } else { "normal" }}
       font-style={if slant_of(treatment) == :italic { "italic" } else { "normal" }}
     >
       for at, row in @balloon.rows key at { <LetteredRow row={row} ink={@ink}/> }

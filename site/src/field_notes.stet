@@ -21,7 +21,7 @@ pub table field_marks(treatment: Treatment) -> Str {
   :off_panel   => "A smooth oval, whose long tail runs to the border and is cut off there."
   :whisper     => "An oval and a tail drawn in dashes, with gray lettering."
   :distant     => "No tail. Small gray lettering floats in a thin outline that’s too big for it."
-  :burst       => "Long, uneven spikes in a heavy line, round bold italics."
+  :burst       => "Long, uneven spikes in a heavy line, around bold italics."
   :song        => "A slow wave of an outline, with italics inside and a note on each side."
   :muffled     => "A trembling outline. The tail ends in a small star, or squink, on the wall."
   :radio       => "An even, jagged edge, with italics and a lightning bolt for a tail."

@@ -26,12 +26,12 @@ pub view Ornaments(treatment: Treatment, body: Rect, panel: Panel) {
       stroke-width="2.5"
       transform={panel.sheet_at(Tail.squink.tip(panel))}
     />
-    :song => for x in [body.left, body.right] {
+    :song => for x in [body.left - panel.scaled(6), body.right + panel.scaled(4)] {
       <path
         d={music_note}
         fill={black}
         stroke="none"
-        transform={panel.sheet_at(Point { x, y: body.top * 5 / 6 })}
+        transform={panel.sheet_at(Point { x, y: body.top + panel.scaled(12) })}
       />
     }
     else => {}

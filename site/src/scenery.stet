@@ -6,7 +6,7 @@ table Mouth | path: Str {
   closed    | "M6,14 Q11,16 15,13 Q11,15 6,14"
   talking   | "M5,11 Q11,13 16,10 Q14,19 9,18 Q6,16 5,11"
   round     | "M11,11 a3,4 0 1 0 0.1,0"
-  wide      | "M3,9 L18,7 Q18,22 10,22 Q4,21 3,9"
+  wide      | "M3,10 L16,8 Q15,20 8,20 Q3,19 3,10"
 }
 
 pub view Scenery(treatment: Treatment, is_off_panel: Bool) {

@@ -7,7 +7,7 @@ import ./lettering { Slant }
 pub table shape_of(treatment: Treatment, is_off_panel: Bool) -> Shape {
   :speech or :whisper | _     => Shape { edge: :smooth, tail: :pointed }
   :off_panel          | _     => Shape { edge: :smooth, tail: :to_border }
-  :distant            | _     => Shape { edge: :smooth, tail: :absent, air: 110, least_panel_width: 1900 }
+  :distant            | _     => Shape { edge: :smooth, tail: :absent, air: 110, least_panel_width: 1700 }
   :burst              | false => Shape { edge: :spiked, tail: :pointed }
   :burst              | true  => Shape { edge: :spiked, tail: :to_border }
   :song               | false => Shape { edge: :wavy, tail: :pointed }

@@ -21,10 +21,14 @@ pub fn Tail.joined_to(self, ring: [Point], body: Rect, panel: Panel) -> List<Poi
   half_base = min(panel.scaled(15), body.width() / 9)
 
   // The ring passes along the bottom first, from right to left.
-  first =
+  var first =
     ring.find_where(point => point.x <= root + half_base) else panic("the root is off the ring")
   last =
     ring.find_where(point => point.x <= root - half_base) else panic("the root is off the ring")
+
+  // Starting from the point of a tooth keeps the tail from doubling back over it.
+  while first > 0 and ring[first - 1].y > ring[first].y { first -= 1 }
+
   (from, to) = (ring[first], ring[last])
   sides = match self {
     :lightning => bolt(from, tip, to)

@@ -56,7 +56,7 @@ test "the named balloon can be saved, with its lettering and without the scenery
   [file] = tab.downloads() else panic("there should be one download")
   expect file.name == "whisper.svg"
   svg = file.text()
-  expect svg.contains(`xmlns="http://www.w3.org/2000/svg"`) and svg.contains(`dasharray="36 34"`)
+  expect svg.contains(`xmlns="http://www.w3.org/2000/svg"`) and svg.contains(`dasharray="27"`)
   expect svg.contains(tab.attribute(css(".as-whisper .hand"), "d") else "no lettering")
   expect not svg.contains("scenery")
 }

@@ -1,0 +1,91 @@
+// These read the drawings back from the page.
+import test_tabs { BrowserTab, css, open_tab }
+import ./geometry { Point }
+import ./field_notes
+
+with test_tabs
+
+fn read_points(tab: BrowserTab, selector: Str, attribute: Str) -> List<Point> {
+  text = tab.attribute(css(selector), attribute) else panic("it isn't drawn")
+  text.words().list().map(word => {
+    (x, y) = word.trim_start_chars(ascii_set("MLQ")).cut(',')
+    Point { x: x.to_int() else panic("no x"), y: y?.to_int() else panic("no y") }
+  })
+}
+
+fn outline(tab: BrowserTab, treatment: Treatment) -> List<Point> {
+  read_points(tab, ".as-{treatment.name} .outline", "points")
+}
+
+// This looks straight up from the point, where the page's own check looks to the right.
+fn winds_round(corners: [Point], point: Point) -> Bool {
+  var turns = 0
+  for at in 1..corners.size {
+    (a, b) = (corners[at - 1], corners[at])
+    if (a.x <= point.x) != (b.x <= point.x) and max(a.y, b.y) < point.y {
+      turns += (b.x - a.x).sign()
+    }
+  }
+
+  turns == 1
+}
+
+test "every stroke on the plate is inside its outline" {
+  tab = open_tab("/")
+  tab.type(
+    "The line",
+    each("?", "ÉWWWWWWWWWWWWWWW\ni\njgjgjgjgjgjgjgjgjgjg", "We go in at dawn, or not at all."),
+  )
+  for treatment in Treatment.all {
+    corners = outline(tab, treatment)
+    row_count = tab.count(css(".as-{treatment.name} .hand"))
+    expect row_count > 0
+    for row in 1..=row_count {
+      ink = read_points(tab, ".as-{treatment.name} .hand:nth-child({row})", "d")
+      expect not ink.is_empty() and ink.all(point => winds_round(corners, point))
+    }
+  }
+}
+
+test "the strokes are the letters that she typed, in her order and her case" {
+  tab = open_tab("/")
+  tab.type("The line", "L v\nT")
+  for treatment in Treatment.all {
+    commands = [1, 2].map(row => {
+      path = tab.attribute(css(".as-{treatment.name} .hand:nth-child({row})"), "d") else ""
+      path.bytes.filter(byte => byte is 'A'..='Z').utf8_lossy()
+    })
+
+    expect commands == ["MLL" + "MQQ", "MLML"]
+    ink = read_points(tab, ".as-{treatment.name} .hand:nth-child(1)", "d")
+    expect ink[1].y - ink[0].y == 100 and ink[5].y - ink[3].y == 69 and ink[2].x < ink[3].x
+    is_italic = ink[0].x - ink[1].x > 15
+    expect is_italic == field_notes.field_marks(treatment).contains("italics")
+  }
+}
+
+test "dashes, tails and bubbles are where the field marks say" {
+  tab = open_tab("/")
+  dashed = Treatment.all.filter(treatment => {
+    tab.attribute(css(".as-{treatment.name} .outline"), "stroke-dasharray") != "none"
+  })
+
+  // A balloon is centered on its words, so only a tail reaches much further down than up.
+  tailless = Treatment.all.filter(treatment => {
+    heights = outline(tab, treatment).map(point => point.y)
+    (heights.max() else 0) + (heights.min() else 0) < 80
+  })
+
+  expect dashed == [:whisper]
+  expect tailless == [:distant, :cloud, :telepathy, :inner_voice, :caption]
+  expect tab.count(css(".bubble")) == 3 and tab.count(css(".as-cloud .bubble")) == 3
+}
+
+test "a shout's tail swings to the border once the speaker is out of the panel" {
+  tab = open_tab("/")
+  tab.click("Spoken aloud")
+  expect (outline(tab, :burst).max_by(point => point.y)?.x else 0) < 0
+  tab.click("Out of the panel")
+  expect outline(tab, :burst).max_by(point => point.y)?.x
+    == outline(tab, :burst).map(point => point.x).max()
+}
