@@ -68,7 +68,7 @@ view LetteredRow(row: Row, ink: Ink) {
     <text
       x={piece.box.left}
       y={piece.box.bottom - 36}
-      font-size="124"
+      font-size={piece.font_size}
       textLength={piece.box.width()}
       lengthAdjust="spacingAndGlyphs"
       fill={ink.letters}

@@ -89,3 +89,14 @@ test "a shout's tail swings to the border once the speaker is out of the panel" 
   expect outline(tab, :burst).max_by(point => point.y)?.x
     == outline(tab, :burst).map(point => point.x).max()
 }
+
+test "words outside the alphabet are set in type, which the browser keeps inside the outline" {
+  tab = open_tab("/")
+  wording = each("ЩЩЩЩЩЩЩЩЩЩЩЩ", "مرحبا", "👩‍🚀")
+  tab.type("The line", wording)
+  expect tab.texts(css(".specimen text")) == List<Text>.filled(12, wording)
+  words = tab.bounding_box(css(".as-caption text"))
+  box = tab.bounding_box(css(".as-caption .outline"))
+  expect box.x < words.x and words.x + words.width < box.x + box.width
+  expect box.y < words.y and words.y + words.height < box.y + box.height
+}

@@ -7,13 +7,13 @@ pub const cap_height = 100
 const accent_lift = 30
 const letter_gap = 25
 const space_width = 40
-const type_column_width = 68
+const type_size = 124
 
 // One point of an SVG path, with the command that comes before it, if there is one.
 pub data Move { command: Text, to: Point }
 
 // Text that the alphabet lacks. The browser sets it in type, squeezed or stretched to fill its box.
-pub data Typeset { text: Text, box: Rect }
+pub data Typeset { text: Text, box: Rect, font_size: Int }
 
 pub data Writing { moves: List<Move> = [], typeset: List<Typeset> = [], width: Int = 0 }
 
@@ -72,10 +72,23 @@ fn Writing.add_glyph(edit self, moves: [Move]) {
 }
 
 fn Writing.add_type(edit self, text: Str) {
-  width = max(unicode.display_width(text), 1) * type_column_width
+  // Accents can be piled up without limit, so type that has a tall pile is set smaller.
+  pile = tallest_pile(text)
+  font_size = if pile <= 2 { type_size } else { max(type_size * 3 / (2 * pile), 1) }
+  width = max(unicode.display_width(text), 1) * max(font_size * 11 / 20, 1)
   box = Rect { left: @width, top: -25, right: @width + width, bottom: cap_height + 30 }
-  @typeset.push(Typeset { text, box })
+  @typeset.push(Typeset { text, box, font_size })
   @width += width
+}
+
+fn tallest_pile(text: Str) -> Int {
+  var tallest = 0, pile = 0
+  for character in text.chars {
+    pile = if unicode.mark_category(character) == :nonspacing_mark { pile + 1 } else { 0 }
+    tallest = max(tallest, pile)
+  }
+
+  tallest
 }
 
 // The strokes of a letter, which may have one accent.

@@ -31,3 +31,8 @@ test "a symbol that the alphabet lacks is set in type, and never dropped" {
   expect write_by_hand("Déjà vu 👩‍🚀 @").typeset.map(piece => piece.text) == ["👩‍🚀", "@"]
   expect not can_write_by_hand("Hello, мир")
 }
+
+test "type shrinks under a tall pile of accents, but not under the two that real words have" {
+  expect set_in_type("Vie\u{323}\u{302}t").typeset[0].font_size == 124
+  expect set_in_type("Z" + "\u{301}".repeat(6)).typeset[0].font_size == 31
+}
