@@ -19,8 +19,8 @@
   --radius: 3px;
 }
 
-body, .guide { background: var(--paper); color: var(--ink) }
-h1, h2, h3, p { margin: 0 }
+html, body, .guide { background: var(--paper); color: var(--ink) }
+h1, h2, p { margin: 0 }
 
 /* The guide lies open, with the key on one page and its plate on the other. */
 .guide {
@@ -41,7 +41,15 @@ h1, h2, h3, p { margin: 0 }
   background: linear-gradient(to left, #5a40141c, transparent 1.75rem);
 }
 
-.running-head { color: var(--red); font-size: 0.78rem; font-weight: normal; letter-spacing: 0.16em; line-height: 1.5; text-transform: uppercase }
+.running-head {
+  color: var(--red);
+  font-size: 0.78rem;
+  font-weight: normal;
+  letter-spacing: 0.16em;
+  line-height: 1.5;
+  text-transform: uppercase;
+}
+
 h1 { font-size: clamp(1.9rem, 2.9vw, 2.7rem); line-height: 1.2 }
 .lead { color: var(--faded); font-size: 1rem; font-style: italic }
 
@@ -51,8 +59,10 @@ h1 { font-size: clamp(1.9rem, 2.9vw, 2.7rem); line-height: 1.2 }
 @keyframes arrive { from { opacity: 0; translate: 0 0.4rem } }
 
 @media (width < 56rem) {
-  .guide { grid-template-columns: 100%; align-content: start }
-  .text-page { padding: 1rem; border: 0; background: none }
+  .guide { grid-template-columns: 100%; gap: 0.8rem; align-content: start; padding: 1rem }
+  .text-page { display: contents }
+  .lines { order: 1 }
+  .lead { font-size: 0.9rem }
 }
 
 @media (prefers-reduced-motion: reduce) {

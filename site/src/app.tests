@@ -1,4 +1,4 @@
-import test_tabs { css, open_tab }
+import test_tabs { css, open_blank_tab, open_tab }
 
 with test_tabs
 
@@ -94,4 +94,14 @@ test "pointing at an answer fades just what it would rule out" {
   tab.hover("In the panel")
   tab.hover(css("h1"))
   expect tab.count(css(".doubtful")) == 0
+}
+
+test "on a phone nothing sticks out, and the specimens don't overlap" {
+  tab = open_blank_tab()
+  tab.resize(360, 740)
+  tab.visit("/")
+  expect not tab.overflows_horizontally(css("html"))
+  first = tab.bounding_box("Look closer: Speech balloon")
+  expect first.x + first.width < tab.bounding_box("Look closer: Off-panel balloon").x
+  expect first.y + first.height < tab.bounding_box("Look closer: Distant voice").y
 }

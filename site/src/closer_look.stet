@@ -20,7 +20,7 @@ pub view CloserLook(treatment: Treatment, on.close) {
         rows={desk.rows_for(treatment)}
         is_off_panel={desk.is_off_panel}
       />
-      <div class="account"><Account treatment={treatment}/></div>
+      <Account treatment={treatment}/>
     </div>
   </dialog.Dialog>
 }

@@ -29,7 +29,7 @@ pub fn Edge.ring(self, half_width: Int, half_height: Int) -> List<Point> {
 fn Edge.rise(self, turn: F64) -> F64 {
   unevenness = 1.0 + 0.3 * (turn * tau * 7.0 + 1.0).sin()
   match self {
-    :scalloped => 0.17 * arch(turn * 12.0).pow(0.8)
+    :scalloped => 0.17 * arch(turn * 12.0).pow(0.65)
     :spiked => (0.42 - 0.24 * arch(turn * 2.0)) * unevenness * (1.0 - arch(turn * 18.0))
     :jagged => 0.13 * (2.0 * (turn * 30.0).floor_mod(1.0) - 1.0).abs()
     :wavy => 0.09 * arch(turn * 9.0).powi(2)

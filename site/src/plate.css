@@ -1,4 +1,18 @@
-.plate { position: sticky; top: 0; align-self: start; padding: 1.5rem 2rem; container-type: inline-size }
+.plate {
+  --gutter: 1rem;
+  --legend: 3.9rem;
+  --most-columns: 4;
+  --most-height: max(33rem, 100dvh - 12rem);
+  position: sticky;
+  top: 0;
+  align-self: start;
+  padding: 1.5rem 2rem;
+  overflow: clip;
+  container-type: inline-size;
+}
+
+/* Until something has been ruled out, the specimens can have the room that the list will take. */
+.seats:has(+ .hint) { --spare-height: 3.5rem }
 
 header {
   display: flex;
@@ -12,19 +26,26 @@ header {
 }
 
 .tally { font-size: 1rem; font-style: italic }
-.plate { --gutter: 1rem; --legend: 3.7rem; --most-columns: 4; --most-height: max(26rem, 100dvh - 12rem) }
 
 /* Seats are placed by arithmetic and not by a grid, so that they can glide and grow as others go.
    They take two rows where they can. */
 .seats, .seat {
   --columns: min(var(--count), max(2, round(up, var(--count) / 2, 1)), var(--most-columns));
   --rows: round(up, var(--count) / var(--columns), 1);
-  --width: min(100cqw / var(--columns), (var(--most-height) / var(--rows) - var(--legend)) * 1.25 + var(--gutter));
+  --row-room: calc((var(--most-height) + var(--spare-height, 0px)) / var(--rows));
+  --width: min(100cqw / var(--columns), (var(--row-room) - var(--legend)) * 1.25 + var(--gutter));
   --height: calc((var(--width) - var(--gutter)) * 0.8 + var(--legend));
   --glide: 0.6s cubic-bezier(0.5, 0, 0.2, 1) 0.15s;
 }
 
-.seats { position: relative; height: calc(var(--rows) * var(--height)); margin: 0; padding: 0; list-style: none; transition: height var(--glide) }
+.seats {
+  position: relative;
+  height: calc(var(--rows) * var(--height));
+  margin: 0;
+  padding: 0;
+  list-style: none;
+  transition: height var(--glide);
+}
 
 .seat {
   --row: round(down, var(--position) / var(--columns), 1);
@@ -39,26 +60,67 @@ header {
   transition: top var(--glide), left var(--glide), width var(--glide), opacity 0.45s ease-in, transform 0.45s ease-in, visibility 0.45s;
 }
 
-.seat button { display: block; width: 100%; padding: 0; background: none; cursor: zoom-in; transition: opacity 0.25s, translate 0.15s }
+.seat button {
+  display: block;
+  width: 100%;
+  padding: 0;
+  background: none;
+  cursor: zoom-in;
+  transition: opacity 0.25s, translate 0.15s;
+}
+
 .seat button:hover { translate: 0 -3px }
 
 .doubtful button { opacity: 0.35; transition-delay: 0.3s }
 .gone { visibility: hidden; opacity: 0; transform: translateY(4rem) rotate(7deg) scale(0.85) }
 .gone:nth-child(odd) { transform: translateY(5rem) rotate(-9deg) scale(0.85) }
 
-.legend { display: block; padding-top: 0.3rem; font-size: 1rem; line-height: 1.15; text-align: center }
+.legend {
+  display: block;
+  padding-top: 0.3rem;
+  font-size: 1rem;
+  line-height: 1.15;
+  text-align: center;
+}
+
 .legend b { margin-right: 0.4em; color: var(--red) }
 .name { font-weight: bold }
-.legend small { display: block; margin-top: 0.1rem; color: var(--faded); font-size: 0.88em; font-style: italic; line-height: inherit }
 
-.ruled-out { margin: 0 calc(var(--gutter) / 2); padding: 0; color: var(--faded); font-size: 0.9rem; list-style: none; text-align: center }
+.legend small {
+  display: block;
+  margin-top: 0.1rem;
+  color: var(--faded);
+  font-size: 0.88em;
+  font-style: italic;
+  line-height: inherit;
+}
+
+.ruled-out, .hint {
+  margin: 0 calc(var(--gutter) / 2);
+  padding: 0.5rem 0 0;
+  border-top: 1px solid var(--rule);
+  color: var(--faded);
+  font-size: 0.9rem;
+  list-style: none;
+  text-align: center;
+}
+
 .ruled-out li { margin: 0 }
 
 @media (width < 56rem) {
-  .plate { position: static; padding: 0.5rem 0.75rem 1.5rem; --gutter: 0.5rem; --most-height: 100rem }
+  .plate {
+    position: static;
+    margin-inline: -0.25rem;
+    padding: 0;
+    --gutter: 0.5rem;
+    --most-height: 100rem;
+  }
 }
 
-@media (width < 36rem) {
-  .plate { --most-columns: 3 }
+@container (width < 43rem) {
   .legend { font-size: 0.82rem }
+}
+
+@container (width < 34rem) {
+  .seats { --most-columns: 3 }
 }

@@ -26,7 +26,11 @@ pub view Plate() {
         <Seated place={place} on.examine={@examined = place.treatment}/>
       }
     </ul>
-    <RuledOut seats={@seats}/>
+    if desk.remaining == Treatment.all {
+      <p class="hint">"Choose any specimen for a closer look, and the guide’s notes on it."</p>
+    } else {
+      <RuledOut seats={@seats}/>
+    }
   </section>
   if @examined is some(treatment) {
     <CloserLook treatment={treatment} on.close={@examined = none}/>

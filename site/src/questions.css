@@ -12,7 +12,17 @@
 .answered { border-bottom: 1px solid var(--rule); line-height: 2rem }
 .answered button { display: flex; width: 100%; align-items: baseline; line-height: inherit }
 .topic { flex: 0 0 4.8rem; color: var(--faded); font-style: italic; text-transform: capitalize }
-.change { display: flex; gap: 0.3rem; align-items: center; align-self: center; margin-left: auto; color: var(--faded); font-size: 0.85rem }
+
+.change {
+  display: flex;
+  gap: 0.3rem;
+  align-items: center;
+  align-self: center;
+  margin-left: auto;
+  color: var(--faded);
+  font-size: 0.85rem;
+}
+
 .answered button:hover .change { color: var(--red); text-decoration: underline }
 .unknown .given, .choice.unknown { color: var(--blue); font-style: italic }
 
@@ -43,7 +53,13 @@
 }
 
 /* A printed key runs a row of dots from each answer to where it leads. */
-.choice::after { content: ""; flex: 1; margin-inline: 0.5rem; border-bottom: 2px dotted var(--rule) }
+.choice::after {
+  content: "";
+  flex: 1;
+  margin-inline: 0.5rem;
+  border-bottom: 2px dotted var(--rule);
+}
+
 .outcome { order: 1; color: var(--faded); font-size: 0.9rem; font-style: normal; text-align: end }
 
 .choice.unknown { border: 1px dashed var(--blue); background: none }

@@ -23,12 +23,16 @@ input, textarea {
   font: 0.95rem var(--typewriter);
 }
 
-input:focus, textarea:focus { outline: 0; border-bottom: 1px solid var(--red); box-shadow: 0 1px var(--red) }
+input:focus, textarea:focus {
+  outline: 0;
+  border-bottom: 1px solid var(--red);
+  box-shadow: 0 1px var(--red);
+}
 
 .wording { grid-column: 1 / -1 }
 textarea { max-height: 8rem; font-size: 1.1rem; font-weight: bold; resize: none }
 
-@media (width < 30rem) {
+@media (width < 75rem) {
   input { font-size: 0.85rem }
   textarea { font-size: 1rem }
 }

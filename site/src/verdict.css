@@ -9,8 +9,18 @@
 }
 
 .named h2 { font-size: 2rem; font-style: italic; line-height: 1.15 }
-.open { --primary: var(--blue); border-color: var(--blue) }
+.open { border-color: var(--blue) }
+.open button { background: var(--blue) }
+.open button:hover { background: var(--ink) }
 .open h2 { color: var(--blue); font-size: 1.25rem }
-header { display: flex; flex-wrap: wrap; gap: 0.5rem; align-items: center; justify-content: space-between }
+
+header {
+  display: flex;
+  flex-wrap: wrap;
+  gap: 0.5rem;
+  align-items: center;
+  justify-content: space-between;
+}
+
 .note { font: 0.88rem / 1.4 var(--typewriter); white-space: pre-wrap; overflow-wrap: anywhere }
 .no-query, .afterward { color: var(--blue); font-size: 0.9rem; font-style: italic }

@@ -19,7 +19,9 @@ view Named(treatment: Treatment) {
       <h2 id="step" tabindex="-1">{treatment.title}</h2>
     </hgroup>
     if desk.key.answers.any(answer => answer is :unknown(_)) {
-      <p class="no-query">"No need to ask: what the script leaves out makes no difference."</p>
+      <p class="no-query">
+        "No need to ask: what the script leaves out couldn’t change the treatment."
+      </p>
     }
     <Account treatment={treatment}/>
   </section>
