@@ -105,3 +105,16 @@ test "on a phone nothing sticks out, and the specimens don't overlap" {
   expect first.x + first.width < tab.bounding_box("Look closer: Off-panel balloon").x
   expect first.y + first.height < tab.bounding_box("Look closer: Distant voice").y
 }
+
+test "a blank line gets stand-in words, which the note doesn't quote" {
+  tab = open_tab("/")
+  tab.type("The line", " \n ")
+  expect tab.attribute(css(".as-burst"), "aria-label") == "Burst: Your words go here."
+  for label in ["Thought", "The script doesn’t say", "Nobody hears it"] { tab.click(label) }
+  expect tab.has_text(css(".note"), "Is Mara") and not tab.has_text(css(".note"), "“")
+}
+
+test "clicking and typing at random never breaks the page" {
+  set_time_limit(120s)
+  open_tab("/").run_random_steps(60)
+}

@@ -60,3 +60,30 @@ test "the named balloon can be saved, with its lettering and without the scenery
   expect svg.contains(tab.attribute(css(".as-whisper .hand"), "d") else "no lettering")
   expect not svg.contains("scenery")
 }
+
+test "each treatment is named at the end of its own way through the key" {
+  tab = open_tab("/")
+  ways = [
+    ("a a a a", "Speech balloon", "said in plain sight"),
+    ("a b a a", "Off-panel balloon", "said out of sight"),
+    ("a a a b", "Whisper", "faint, and in sight"),
+    ("a b a b", "Distant voice", "faint, and out of sight"),
+    ("a b a c", "Burst", "shouted"),
+    ("a a a d", "Song balloon", "sung"),
+    ("a b b", "Muffled balloon", "through a wall"),
+    ("a a c", "Radio balloon", "over a radio or phone"),
+    ("b a a", "Thought cloud", "the thinker is in sight"),
+    ("b a b", "Telepathic balloon", "sent mind to mind"),
+    ("b b a", "Inner-voice box", "the thinker is unseen"),
+    ("c", "Caption", "narration"),
+  ]
+
+  for (keys, name, gloss) in ways {
+    for key in keys.words() { tab.press(key) }
+
+    expect tab.texts(css(".verdict h2, .standing .name, .standing small")) == [name, name, gloss]
+    expect tab.attribute(css(".standing svg"), "aria-label")
+      == "{name}: Is anybody still down there?"
+    tab.click("Start again")
+  }
+}
