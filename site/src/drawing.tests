@@ -100,3 +100,23 @@ test "words outside the alphabet are set in type, which the browser keeps inside
   expect box.x < words.x and words.x + words.width < box.x + box.width
   expect box.y < words.y and words.y + words.height < box.y + box.height
 }
+
+// Counts the places where the top of an outline bends inward.
+fn count_dents(corners: [Point]) -> Int {
+  top = corners.filter(point => point.y < 0)
+  var dents = 0, was_hollow = false
+  for at in 4..top.size - 4 {
+    (a, b, c) = (top[at - 4], top[at], top[at + 4])
+    is_hollow = (b.x - a.x) * (c.y - b.y) - (b.y - a.y) * (c.x - b.x) < -400
+    if is_hollow and not was_hollow { dents += 1 }
+    was_hollow = is_hollow
+  }
+
+  dents
+}
+
+test "a cloud has a few scallops, a burst has more spikes, and a radio has many teeth" {
+  tab = open_tab("/")
+  treatments: List<Treatment> = [:speech, :caption, :cloud, :burst, :radio]
+  expect treatments.map(treatment => count_dents(outline(tab, treatment))) == [0, 0, 5, 9, 15]
+}

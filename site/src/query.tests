@@ -30,6 +30,17 @@ test "a question that depends on another says so" {
     """
 }
 
+test "a script that says nothing gets every question, each with its condition" {
+  expect draft_note(Cue {}, Question.all.map(question => Answer.unknown(question))) == """
+    Before I choose a balloon for this:
+    1. Is it spoken aloud, thought, or narration?
+    2. If it’s spoken aloud: is it heard through the open air, through a wall or door, or over a radio or phone?
+    3. If it’s spoken aloud, and heard through the open air: is it in an ordinary voice, faint, shouted, or sung?
+    4. If it’s thought: is it a private thought or sent mind to mind?
+    5. If it’s spoken aloud or thought: is the speaker in the panel or out of it?
+    """
+}
+
 test "an unknown that couldn't change the balloon isn't asked" {
   shout: List<Answer> = [:known(:spoken), :unknown(:place), :unknown(:route), :known(:shouted)]
   expect queries(shout).map(query => query.question) == [:route]

@@ -23,6 +23,8 @@ test "Mara, off, faint: one query, whose reply names the balloon" {
   tab.click("Through the open air")
   expect tab.texts(css(".verdict h2")) == ["Distant voice"]
   expect tab.has_text(css(".verdict"), "No tail.")
+  expect tab.has_text(css(".verdict"), "from someone faint and unseen")
+  expect tab.texts(css(".verdict .running-head, .standing b")) == ["Identified · Figure 4", "4"]
   expect tab.count(css(".note")) == 0 and tab.count(css(".no-query")) == 0
 }
 
