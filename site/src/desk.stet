@@ -4,11 +4,11 @@ import widgets/toasts
 import ./cue { Cue }
 import ./evidence { Answer, possible }
 import ./house_style { Treatment }
-import ./lettering { Row, letter }
-import ./specimen { slant_of }
 import ./key { Key, next_question }
+import ./lettering { Row, letter }
 import ./notebook { Entry, Notebook }
 import ./script { Question }
+import ./specimen { slant_of }
 
 const first_cue = Cue {
   wording: "Is anybody still down there?",
@@ -60,8 +60,8 @@ pub fn step_back() { move_to(@key.without_last()) }
 pub fn start_again() { move_to(Key.afresh([])) }
 
 pub fn reopen(question: Question?) {
+  forget_gestures()
   @reopened = question
-  @considered = none
   Window.focus("step")
 }
 

@@ -1,7 +1,7 @@
 // The key, which asks one question at a time and skips those that couldn't change the result.
 import ./evidence { Answer, is_possible, matters }
-import ./script { Question }
 import ./house_style { Treatment }
+import ./script { Question }
 
 pub type Key { pub readonly answers: List<Answer> }
   // Each answer is to the very question that a fresh start would have asked at that point. So
@@ -42,8 +42,7 @@ pub fn Key.afresh(ready: [Answer]) -> Key {
   key
 }
 
-// Gives an answer, or changes an earlier one. The others are kept as far as they're still asked
-// for.
+// Gives an answer, or changes an earlier one. The others are kept while they're still asked for.
 pub fn Key.answering(self, answer: Answer) -> Key {
   claim every kept in result.answers {
     if kept.question() == answer.question() { kept == answer } else { @answers.has(kept) }
@@ -70,10 +69,12 @@ pub proof fn same_answers_same_key(changed: Key, fresh: Key) {
   require every answer: Answer { changed.answers.has(answer) == fresh.answers.has(answer) }
   claim changed == fresh
 
-  start_alike(changed, fresh, changed.answers.size)
+  // Each key begins with the whole of the other.
   start_alike(fresh, changed, fresh.answers.size)
+  start_alike(changed, fresh, changed.answers.size)
 }
 
+// Two keys that agree so far ask the same question next, and neither asks a question twice.
 proof fn start_alike(one: Key, other: Key, count: Int) {
   require 0 <= count <= one.answers.size
   require every answer in one.answers { other.answers.has(answer) }
@@ -82,12 +83,9 @@ proof fn start_alike(one: Key, other: Key, count: Int) {
   if count == 0 { return }
   at = count - 1
   start_alike(one, other, at)
-  prove other.answers.has(one.answers[at])
   if other.answers.find(one.answers[at]) is some(found) {
     prove not is_answered(one.answers[at].question(), one.answers[..at])
     prove found >= at
-    prove other.answers[at].question() == one.answers[at].question()
     prove not is_answered(other.answers[found].question(), other.answers[..found])
-    prove found == at
   }
 }

@@ -86,8 +86,7 @@ pub proof fn is_listed(scene: Scene) {
   by_route = by_place * 3 + Int(scene.route) - Int(Fact.air)
   by_delivery = by_route * 4 + Int(scene.delivery) - Int(Fact.ordinary)
   at = by_delivery * 2 + Int(scene.audience) - Int(Fact.unheard)
-  prove 0 <= at < all_scenes.size
-  prove all_scenes[at] == scene by { cases at }
+  prove all_scenes[at] == scene
 }
 
 expect all_scenes.size == 3 * 2 * 3 * 4 * 2
