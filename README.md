@@ -40,9 +40,9 @@ answering them all leaves one treatment. Its sentences, and conditions such as "
 aloud", are only tested. The conditions are tried on every way through the key.
 
 **Your wording is never altered.** It's proved that a balloon's rows, joined up, are byte for byte
-what you typed. So there are no added capitals or hyphens, and a word is split only after 40
-characters. Choosing the breaks, turning the rows into pen strokes and quoting the line in the note
-are only tested. Spaces at a row's ends take no room, and a blank line shows stand-in words.
+what you typed, so there are no added capitals or hyphens. Choosing the breaks, turning the rows
+into pen strokes and quoting the line in the note are only tested. A word of over 40 characters runs
+on to the next row, spaces at a row's ends take no room, and a blank line shows stand-in words.
 
 **Your wording always fits inside the outline.** The page letters in an alphabet of its own, so it
 knows where the ink is. It's proved that all of a row's pen points are in that row's box, that every

@@ -88,6 +88,19 @@ pub proof fn never_asks_what_is_known(answers: [Answer], fact: Fact) {
   claim not matters(fact.question, answers)
 }
 
+// Nor is the writer asked an idle question, whose answer couldn't change the treatment.
+pub proof fn never_asks_idly(answers: [Answer], question: Question) {
+  require every scene: Scene {
+    every fact: Fact {
+      if fits(scene, answers) and fact.question == question {
+        treatment_for(scene.but(fact)) == treatment_for(scene)
+      }
+    }
+  }
+
+  claim not matters(question, answers)
+}
+
 // One reply is always enough. Two scenes that agree on the open questions get the same treatment.
 pub proof fn one_reply_settles_it(answers: [Answer], meant: Scene, other: Scene) {
   require fits(meant, answers) and fits(other, answers)
