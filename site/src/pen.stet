@@ -28,7 +28,7 @@ pub fn can_write_by_hand(text: Str) -> Bool {
 }
 
 pub fn write_by_hand(text: Str) -> Writing {
-  characters = unicode.graphemes(text).list()
+  characters = unicode.graphemes(text).filter(character => not is_invisible(character))
   var writing = Writing {}
   for at, character in characters {
     if is_space(character) {
@@ -52,6 +52,9 @@ pub fn set_in_type(text: Str) -> Writing {
 }
 
 pub fn is_space(character: Str) -> Bool { unicode.trim(character).is_empty() }
+
+// Pasted text can hide a soft hyphen or the like in a word. If that took room, it would split it.
+fn is_invisible(character: Str) -> Bool { character.chars.all(unicode.is_default_ignorable) }
 
 fn is_lone_i(characters: [Str], at: Int) -> Bool {
   characters[at] == "I" and [at - 1, at + 1].all(beside => {
