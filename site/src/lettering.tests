@@ -60,3 +60,17 @@ test "an invisible character doesn't split a word in two" {
   expect read_back("no{hidden}where", :upright) == ["nowhere"]
   expect read_back(hidden, :upright) == []
 }
+
+test "every letter reads back with every accent" {
+  for base in drawn_characters.filter(it => it is 'a'..='z' | 'A'..='Z') {
+    words = drawn_accents.map(accent => "n{base}{accent}n")
+    for slant in Slant.all { expect read_back(words.join("\n"), slant) == words }
+  }
+}
+
+test "a short word is never split between rows, whatever kind of space is beside it" {
+  space = each(" ", "\t", "\u{b}", "\u{a0}", "\u{2009}", "\u{2028}", " ...")
+  wording =
+    "We go in at dawn and nobody stops for anything whatsoever until then".replace(" ", space)
+  expect read_back(wording, :upright).join(" ") == as_seen(wording)
+}

@@ -8,6 +8,7 @@ const accent_lift = 30
 const letter_gap = 25
 const space_width = 40
 const type_size = 124
+const cedilla: Char = '\u{327}'
 
 // One point of an SVG path, with the command that comes before it, if there is one.
 pub data Move { command: Text, to: Point }
@@ -51,7 +52,7 @@ pub fn set_in_type(text: Str) -> Writing {
   writing
 }
 
-pub fn is_space(character: Str) -> Bool { unicode.trim(character).is_empty() }
+pub fn is_space(character: Str) -> Bool { character.chars.all(part => part.is_space()) }
 
 // Pasted text can hide a soft hyphen or the like in a word. If that took room, it would split it.
 fn is_invisible(character: Str) -> Bool { character.chars.all(unicode.is_default_ignorable) }
@@ -104,7 +105,8 @@ fn glyph(character: Str) -> List<Move>? {
 }
 
 fn accented(letter: Char, accent: Char) -> List<Move>? {
-  var moves = parse_path(try drawing(if letter == 'i' { 'ı' } else { letter }))
+  replaces_dot = letter == 'i' and accent != cedilla
+  var moves = parse_path(try drawing(if replaces_dot { 'ı' } else { letter }))
   middle = right_edge(moves) / 2
   is_tall = moves.any(move => move.to.y < 10)
   for move in parse_path(try accent_drawing(accent)) {

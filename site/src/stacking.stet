@@ -72,23 +72,30 @@ fn row_ends(count: Int, width: Int) -> List<F64> {
 }
 
 fn split_words(paragraph: Str) -> List<Word> {
-  var words = List<Text>(), length = 0, previous: Str = ""
+  var words = List<Text>(), run_length = 0, word_length = 0, previous: Str = ""
   for character in unicode.graphemes(paragraph) {
-    if words.is_empty() or can_break(previous, character, length) {
+    if words.is_empty() or can_break(previous, character, run_length, word_length) {
       words.push("")
-      length = 0
+      run_length = 0
+      word_length = 0
     }
 
     words[words.size - 1].add(character)
-    length += 1
+    run_length += 1
+    word_length = if is_space(character) { 0 } else { word_length + 1 }
     previous = character
   }
 
   words.map(word => Word { size: word.size, width: write_by_hand(word).width })
 }
 
-// Chinese and Japanese have no spaces, and may break after any of their wide characters.
-fn can_break(before: Str, after: Str, word_length: Int) -> Bool {
+// `run_length` counts from the last place to break, and `word_length` from that or the last space.
+fn can_break(before: Str, after: Str, run_length: Int, word_length: Int) -> Bool {
   if is_space(after) or closing_marks.contains(after) { return false }
+
+  // Even a no-break space is a better place to break than the middle of a word.
+  if run_length >= longest_word and is_space(before) { return true }
+
+  // Chinese and Japanese have no spaces, and may break after any of their wide characters.
   before == " " or unicode.display_width(before) == 2 or word_length >= longest_word
 }

@@ -16,6 +16,11 @@ test "a long word stays whole, and only an endless one is split" {
   expect stack("A".repeat(100)).map(row => row.size) == [40, 40, 20]
 }
 
+test "no-break spaces hold words together, until the run is as long as the longest word" {
+  expect stack("Monsieur\u{a0}Maupassant").size == 1
+  expect stack("abcdef\u{a0}".repeat(12)).map(row => row.char_count()) == [42, 42]
+}
+
 test "no row starts with a closing mark" {
   expect stack("Pourquoi maintenant ?!?!?!?!") == ["Pourquoi ", "maintenant ?!?!?!?!"]
   expect stack("そこに誰か、いますか？") == ["そこに誰か、", "いますか？"]
