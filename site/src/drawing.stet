@@ -28,7 +28,7 @@ pub view Specimen(treatment: Treatment, rows: [Row], is_off_panel: Bool) {
     <g class="backdrop" transform={@balloon.panel.sheet_at(@border.top_left())}>
       <Scenery treatment={treatment} is_off_panel={is_off_panel}/>
     </g>
-    <g fill={@ink.fill} stroke-width={@ink.outline_width + @balloon.extra_weight}>
+    <g class="body" fill={@ink.fill} stroke-width={@ink.outline_width + @balloon.extra_weight}>
       if treatment == :telepathy {
         // Thin dashes in a very wide line come out as rays.
         <polygon
@@ -47,6 +47,7 @@ pub view Specimen(treatment: Treatment, rows: [Row], is_off_panel: Bool) {
       <Ornaments treatment={treatment} body={@balloon.body} panel={@balloon.panel}/>
     </g>
     <g
+      class="lettering"
       font-family="sans-serif"
       font-weight={if treatment == :burst { "bold" } else { "normal" }}
       font-style={if slant_of(treatment) == :italic { "italic" } else { "normal" }}

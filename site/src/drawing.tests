@@ -1,7 +1,10 @@
 // These read the drawings back from the page.
-import test_tabs { BrowserTab, css, open_tab }
-import ./geometry { Point }
+import codec
+import test_tabs { BoundingBox, BrowserTab, css, open_tab }
+import ./enclosing { encloses }
+import ./geometry { Point, Rect }
 import ./field_notes
+import ./proofreader { InkedRow, as_seen, proofread, read_type }
 
 with test_tabs
 
@@ -119,4 +122,120 @@ test "a cloud has a few scallops, a burst has more spikes, and a radio has many 
   tab = open_tab("/")
   treatments: List<Treatment> = [:speech, :caption, :cloud, :burst, :radio]
   expect treatments.map(treatment => count_dents(outline(tab, treatment))) == [0, 0, 5, 9, 15]
+}
+
+// Each row is a path, followed by any pieces of type.
+fn inked_rows(tab: BrowserTab, specimen: Str) -> List<InkedRow> {
+  var rows = List<InkedRow>()
+  for at in 1..=tab.count(css("{specimen} .lettering > *")) {
+    part = css("{specimen} .lettering > :nth-child({at})")
+    if tab.attribute(part, "d") is some(path) {
+      rows.push(InkedRow { path, pieces: [] })
+    } else {
+      rows[rows.size - 1].pieces.push(
+        read_type(tab.texts(part).join(""), name => tab.attribute(part, name))
+      )
+    }
+  }
+
+  rows
+}
+
+fn read_back(tab: BrowserTab, within: Str, treatment: Treatment) -> Text {
+  proofread(inked_rows(tab, "{within} .as-{treatment.name}"), slant_of(treatment).lean).join(" ")
+}
+
+fn open_with_line(wording: Str) -> BrowserTab {
+  tab = open_tab("/")
+  tab.type("The line", "")
+  tab.paste("The line", wording)
+  tab
+}
+
+const speeches: List<Text> = [
+  "No--wait. I said room 69, not 96... it's Zoë's ♪ song ♪ @ last!\nOne\ntwo\nthree\nfour\nfive\nGO.",
+  "Нет--подожди. Я сказала 69, а не 96... Это её песня!\nРаз\nдва\nтри\nчетыре\nпять\nGO.",
+]
+
+test "every specimen on the plate shows all of a speech, and nothing else" {
+  wording = speeches[each(0, 1)]
+  tab = open_with_line(wording)
+  for treatment in Treatment.all {
+    expect read_back(tab, ".plate", treatment) == as_seen(wording)
+  }
+}
+
+test "every closer look shows all of a speech, and nothing else" {
+  wording = speeches[each(0, 1)]
+  tab = open_with_line(wording)
+  for treatment in Treatment.all {
+    tab.click("Look closer: {treatment.title}")
+    expect read_back(tab, "dialog", treatment) == as_seen(wording)
+    tab.click("Close")
+  }
+}
+
+test "a very long line is drawn to its end, and leaves nothing behind when it's replaced" {
+  wording = List.filled_by(400, count => "{count}.").join(" ")
+  tab = open_with_line(wording)
+  tab.click("Look closer: Caption")
+  expect read_back(tab, "dialog", :caption) == wording
+  tab.click("Close")
+  expect read_back(tab, ".plate", :caption) == wording
+  tab.type("The line", "Oh.")
+  expect read_back(tab, ".plate", :caption) == "Oh."
+}
+
+test "the browser shows every row, inside an outline that's inside its panel" {
+  tab = open_with_line("One ♪\ntwo\nthree\nfour\nfive\nsix\nseven @")
+  tab.click("Look closer: Burst")
+  for specimen in Treatment.all.map(treatment => ".plate .as-{treatment.name}")
+      + ["dialog .specimen"] {
+    frame = tab.bounding_box(css("{specimen} .outline"))
+    parts = tab.bounding_boxes(css("{specimen} .lettering > *"))
+    expect parts.size == 9 and parts.all(part => is_within(part, frame))
+    expect is_within(frame, tab.bounding_box(css(specimen)))
+  }
+}
+
+// An off-panel tail ends right on the border, so this allows for half the width of a line.
+fn is_within(inner: BoundingBox, outer: BoundingBox) -> Bool {
+  slack = 1.0
+  outer.x - slack < inner.x
+    and inner.x + inner.width < outer.x + outer.width + slack
+    and outer.y - slack < inner.y
+    and inner.y + inner.height < outer.y + outer.height + slack
+}
+
+test "as the page draws them, the pens contrast with the balloon and never touch its outline" {
+  tab = open_with_line(each("Wg", "ÉWWWWWWWWWWWWWWj\n".repeat(12)))
+  for treatment in Treatment.all {
+    body = css(".as-{treatment.name} .body")
+    corners = outline(tab, treatment)
+    for row in [".hand:first-child", ".hand:last-child"] {
+      hand = ".as-{treatment.name} {row}"
+      expect (
+        brightness(tab.attribute(css(hand), "stroke")) - brightness(tab.attribute(body, "fill"))
+      ).abs() > 120
+      reach = (stroke_width(tab, css(hand)) + stroke_width(tab, body)) / 2
+      expect read_points(tab, hand, "d").all(point => {
+        encloses(
+          corners,
+          Rect { left: point.x, top: point.y, right: point.x, bottom: point.y }.grown(reach),
+        )
+      })
+    }
+  }
+}
+
+fn stroke_width(tab: BrowserTab, target: Str) -> Int {
+  width = tab.attribute(target, "stroke-width")?.to_int() else panic("it has no width")
+  expect width > 5
+  width
+}
+
+// This runs from 0 for black to 255 for white.
+fn brightness(color: Text?) -> Int {
+  channels = codec.from_hex((color else "").trim_prefix("#")) else panic("it isn't a color")
+  channels.sum(channel => Int(channel)) / channels.size
 }

@@ -44,6 +44,14 @@ pub fn read_strokes(path: Str) -> List<Stroke> {
   })
 }
 
+// Reads an SVG text element, given a way to look up its attributes.
+pub fn read_type(text: Str, attribute: fn(Str) -> Text?) -> Mark {
+  left = attribute("x")?.to_int() else panic("no x")
+  y = attribute("y")?.to_int() else panic("no y")
+  width = attribute("textLength")?.to_int() else panic("no length")
+  Mark { text, left, right: left + width, baseline: y }
+}
+
 // Ink can't show an invisible character, which kind of space was typed, or whether an accent was
 // typed apart from its letter.
 pub fn as_seen(text: Str) -> Text {
