@@ -1,8 +1,35 @@
 // These open the saved file with a strict XML reader.
-import test_tabs { open_tab }
+import test_tabs { becomes_true, css, open_tab }
 import xml
+import ./proofreader { InkedRow, as_seen, proofread, read_type }
+import ./specimen { slant_of }
 
 with test_tabs
+
+fn attribute(tag: xml.StartTag, name: Str) -> Text? {
+  tag.attributes.first_where(it => it.name == name)?.value
+}
+
+fn read_back(svg: Str, treatment: Treatment) -> Text {
+  var rows = List<InkedRow>()
+  for event in xml.read_all(svg, xml.Limits {}) {
+    match event {
+      :open(tag) if attribute(tag, "class") == "hand" => {
+        rows.push(InkedRow { path: attribute(tag, "d") else panic("no path"), pieces: [] })
+      }
+      :open(tag) if tag.name == "text" => {
+        rows[rows.size - 1].pieces.push(read_type("", name => attribute(tag, name)))
+      }
+      :text(text) => {
+        edit pieces = rows[rows.size - 1].pieces
+        pieces[pieces.size - 1].text.add(text)
+      }
+      else => {}
+    }
+  }
+
+  proofread(rows, slant_of(treatment).lean).join(" ")
+}
 
 test "a saved file can be opened, whatever was pasted into the line" {
   controls = Text.from_chars(List.filled_by(32, code => Char(u8(code))))
@@ -26,4 +53,24 @@ test "a saved file can be opened, whatever was pasted into the line" {
   }
 
   expect tab.downloads()[0].text().contains(`aria-label="Caption: first second"`)
+  expect tab.downloads()[..2].map(file => read_back(file.text(), :caption))
+    == ["first second", as_seen("первый второй")]
+}
+
+test "each treatment's file has its own outline, and all of the wording" {
+  wording = "No--wait, Zoë: 69 < 96 ♪ @ last!\nOne\ntwo\nthree\nfour\nfive\nGO."
+  tab = open_tab("/")
+  tab.type("The line", "")
+  tab.paste("The line", wording)
+  for at, treatment in Treatment.all {
+    tab.click("Look closer: {treatment.title}")
+    tab.click("Save the balloon as SVG")
+
+    // After ten downloads in quick succession, the next is held back for a moment.
+    expect becomes_true(2s, () => tab.downloads().size == at + 1)
+    svg = tab.downloads()[at].text()
+    expect read_back(svg, treatment) == as_seen(wording)
+    expect svg.contains(tab.attribute(css("dialog .outline"), "points") else "no outline")
+    tab.click("Close")
+  }
 }
