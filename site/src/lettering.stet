@@ -12,17 +12,50 @@ pub table Slant | lean: Int {
   italic        | 20
 }
 
+// `corner` is where the top left of the writing was put.
 pub type Row {
   pub readonly text: Text,
   pub readonly moves: List<Move>,
   pub readonly typeset: List<Typeset>,
   pub readonly box: Rect,
+  is_by_hand: Bool,
+  corner: Point,
+  slant: Slant,
 }
+  // The ink is all that the pen writes for this very text, and nothing else.
+  claim if @is_by_hand {
+    is_placed(write_by_hand(unicode.trim(@text)), @corner, @slant, @moves, @typeset)
+  } else {
+    @moves.is_empty() and @typeset.flat_map(piece => piece.text.bytes) == unicode.trim(@text).bytes
+  }
+
   // A curve stays among its points, so this box holds the whole path of the pen.
   claim every move in @moves { @box.holds(move.to) }
   claim every piece in @typeset {
     @box.holds(piece.box.top_left()) and @box.holds(piece.box.bottom_right())
   }
+
+// Whether the moves and the type are the writing's, shifted to the corner and leaned over.
+spec fn is_placed(
+  writing: Writing,
+  corner: Point,
+  slant: Slant,
+  moves: [Move],
+  typeset: [Typeset],
+) -> Bool {
+  has_moves = moves.size == writing.moves.size and every at, written in writing.moves {
+    lean = (cap_height / 2 - written.to.y) * slant.lean / cap_height
+    moves[at].command == written.command
+      and moves[at].to.x == corner.x + written.to.x + lean
+      and moves[at].to.y == corner.y + written.to.y
+  }
+
+  has_type = typeset.size == writing.typeset.size and every at, written in writing.typeset {
+    typeset[at].text == written.text and typeset[at].box.left == corner.x + written.box.left
+  }
+
+  has_moves and has_type
+}
 
 pub fn letter(wording: Str, slant: Slant) -> List<Row> {
   claim result.map(row => row.text).flat_map(text => text.bytes) == wording.bytes
@@ -32,15 +65,15 @@ pub fn letter(wording: Str, slant: Slant) -> List<Row> {
   top = -((texts.size - 1) * row_pitch + cap_height) / 2
   var rows = List<Row>()
   for at, text in texts {
-    visible = unicode.trim(text)
-    writing = if is_by_hand { write_by_hand(visible) } else { set_in_type(visible) }
-    rows.push(centered(text, writing, top + at * row_pitch, slant))
+    rows.push(centered(text, is_by_hand, top + at * row_pitch, slant))
   }
 
   rows
 }
 
-fn centered(text: Str, writing: Writing, top: Int, slant: Slant) -> Row {
+fn centered(text: Str, is_by_hand: Bool, top: Int, slant: Slant) -> Row {
+  visible = unicode.trim(text)
+  writing = if is_by_hand { write_by_hand(visible) } else { set_in_type(visible) }
   left = -writing.width / 2
   moves = writing.moves.map(move => {
     lean = (cap_height / 2 - move.to.y) * slant.lean / cap_height
@@ -52,7 +85,7 @@ fn centered(text: Str, writing: Writing, top: Int, slant: Slant) -> Row {
     .including(moves.map(move => move.to))
     .including(typeset.map(piece => piece.box.top_left()))
     .including(typeset.map(piece => piece.box.bottom_right()))
-  Row { text, moves, typeset, box }
+  Row { text, moves, typeset, box, is_by_hand, corner: Point { x: left, y: top }, slant }
 }
 
 test "rows are centered, one under another, and a space at the end takes no room" {
