@@ -56,3 +56,22 @@ test "moving to the next line gives up a change that was half made" {
 
   expect tab.texts(css("#step")) == ["Is it spoken or thought?"]
 }
+
+test "a long speech is whole in the note, in the notebook and on the clipboard" {
+  speech = List.filled_by(100, count => "No--not {count}...").join(" ")
+  tab = open_tab("/")
+  for speaker in ["Mara", "Ivo"] {
+    tab.click("Next line")
+    tab.paste("The line", " {speaker}!\n\n{speech} ")
+    for label in ["Thought", unknown, "Nobody hears it", "Copy note"] { tab.click(label) }
+    expect tab.has_text(css(".note"), "“ {speaker}!\n\n{speech} ”")
+    expect (tab.copied() else "").starts_with("“ {speaker}!\n\n{speech} ”\n")
+  }
+
+  tab.reload()
+  expect tab.texts(css(".words"))[1..] == ["Mara! {speech}", "Ivo! {speech}"]
+  tab.click("Copy 2 queries as one note")
+  rest =
+    "{speech} ”\n\nBefore I choose a balloon for this:\nIs the speaker in the panel or out of it?"
+  expect tab.copied() == "“ Mara!\n\n{rest}\n\n* * *\n\n“ Ivo!\n\n{rest}"
+}

@@ -31,6 +31,9 @@ fn conditions(question: Question, open: [Question], answers: [Answer]) -> List<L
 
 // Returns none if there's nothing to ask.
 pub fn draft_note(cue: Cue, answers: [Answer]) -> Text? {
+  claim (result is none) == every question: Question { not matters(question, answers) }
+  claim if result is some(note) and cue.has_words() { note.contains("“{cue.wording}”") }
+
   sentences = queries(answers).map(query => query.sentence(cue.speaker_name()))
   if sentences.is_empty() { return none }
 

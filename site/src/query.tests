@@ -21,6 +21,12 @@ test "the note quotes the line, and asks the one thing that's missing" {
     """
 }
 
+test "the note quotes any line whole, just as it was typed" (words: Text) {
+  wording = " No--{words}...  \n".repeat(40)
+  expect draft_note(Cue { wording }, [:known(:thought), :unknown(:place), :known(:unheard)])
+    == "“{wording}”\n\nBefore I choose a balloon for this:\nIs the speaker in the panel or out of it?"
+}
+
 test "a question that depends on another says so" {
   answers: List<Answer> = [:known(:spoken), :unknown(:place), :unknown(:route), :known(:faint)]
   expect draft_note(Cue {}, answers) == """
