@@ -53,7 +53,8 @@ pub fn draft_note(cue: Cue, answers: [Answer]) -> Text? {
 // What the key has to suppose in order to ask this, where the script has left something open.
 pub fn supposition(question: Question, answers: [Answer]) -> Text? {
   earlier = answers.filter(answer => Int(answer.question()) < Int(question))
-  query = try queries(earlier).first_where(query => query.question == question)
+  unsaid = note_order.filter(other => earlier.has(:unknown(other)))
+  query = Query { question, conditions: conditions(question, unsaid, earlier) }
   if query.conditions.is_empty() { none } else { "Supposing it’s {query.condition()}…" }
 }
 

@@ -76,3 +76,17 @@ test "on every way through the key, a writer who answers just what the note asks
     }
   }
 }
+
+test "the key supposes only what she has found that the script doesn't say" {
+  expect supposition(:place, [:known(:spoken)]) is none
+  expect supposition(:place, [:known(:thought), :known(:in_panel), :unknown(:audience)]) is none
+  expect supposition(:route, [:known(:spoken), :unknown(:place)]) is none
+  nothing = Question.all.map(question => Answer.unknown(question))
+  expect Question.all.map(question => supposition(question, nothing) else "") == [
+    "",
+    "Supposing it’s spoken aloud or thought…",
+    "Supposing it’s spoken aloud…",
+    "Supposing it’s spoken aloud, and heard through the open air…",
+    "Supposing it’s thought…",
+  ]
+}
