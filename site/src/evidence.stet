@@ -45,14 +45,21 @@ pub fn possible(answers: [Answer]) -> List<Treatment> {
 
 // A question matters if two scenes that fit, and differ in nothing else, are lettered differently.
 pub fn matters(question: Question, answers: [Answer]) -> Bool {
-  all_scenes.any(
-    scene => fits(scene, answers)
-      and Fact.all.any(
-        fact => fact.question == question
-          and changes_treatment(scene, fact)
-          and fits(scene.but(fact), answers)
-      )
-  )
+  all_scenes.any(scene => turns_on(scene, question, answers))
+}
+
+pub fn scenes_turning_on(question: Question, answers: [Answer]) -> List<Scene> {
+  all_scenes.filter(scene => turns_on(scene, question, answers))
+}
+
+// Whether the scene fits, and another answer that fits would give it another treatment.
+fn turns_on(scene: Scene, question: Question, answers: [Answer]) -> Bool {
+  fits(scene, answers)
+    and Fact.all.any(
+      fact => fact.question == question
+        and changes_treatment(scene, fact)
+        and fits(scene.but(fact), answers)
+    )
 }
 
 fn changes_treatment(scene: Scene, fact: Fact) -> Bool {

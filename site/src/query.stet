@@ -1,10 +1,11 @@
 // The note to the writer.
+import ./circumstances { Circumstance, sum_up }
 import ./cue { Cue }
-import ./evidence { Answer, matters }
+import ./evidence { Answer, matters, scenes_turning_on }
 import ./script { Fact, Question }
 
-// A question for the writer, who can skip it unless one fact from each condition is true.
-pub data Query { question: Question, conditions: List<List<Fact>> }
+// A question for the writer, who can skip it except in these circumstances.
+pub data Query { question: Question, needed_in: List<Circumstance> }
 
 // In this order, each question comes after all those that could make it needless.
 const note_order: List<Question> = [:voice, :route, :delivery, :audience, :place]
@@ -15,18 +16,12 @@ pub fn queries(answers: [Answer]) -> List<Query> {
   }
 
   open = note_order.filter(question => matters(question, answers))
-  open.map(question => Query { question, conditions: conditions(question, open, answers) })
+  List.filled_by(open.size, at => Query.after(open[..at], open[at], answers))
 }
 
-fn conditions(question: Question, open: [Question], answers: [Answer]) -> List<List<Fact>> {
-  var found = List<List<Fact>>()
-  for earlier in open {
-    if earlier == question { break }
-    needing = earlier.facts().filter(fact => matters(question, answers + [Answer.known(fact)]))
-    if needing != earlier.facts() { found.push(needing) }
-  }
-
-  found
+// The question, for a writer who has just answered the earlier ones.
+fn Query.after(earlier: [Question], question: Question, answers: [Answer]) -> Query {
+  Query { question, needed_in: sum_up(scenes_turning_on(question, answers), earlier) }
 }
 
 // Returns none if there's nothing to ask.
@@ -54,17 +49,20 @@ pub fn draft_note(cue: Cue, answers: [Answer]) -> Text? {
 pub fn supposition(question: Question, answers: [Answer]) -> Text? {
   earlier = answers.filter(answer => Int(answer.question()) < Int(question))
   unsaid = note_order.filter(other => earlier.has(:unknown(other)))
-  query = Query { question, conditions: conditions(question, unsaid, earlier) }
-  if query.conditions.is_empty() { none } else { "Supposing it’s {query.condition()}…" }
+  "Supposing it’s {try Query.after(unsaid, question, earlier).condition()}…"
 }
 
-fn Query.condition(self) -> Text { @conditions.map(facts => either(facts)).join(", and ") }
+// Returns none if the question is always needed.
+fn Query.condition(self) -> Text? {
+  clauses = @needed_in.map(it => it.conditions.map(facts => either(facts)).join(", and "))
+  if clauses == [""] { none } else { clauses.join("; or if it’s ") }
+}
 
 fn Query.sentence(self, speaker: Str) -> Text {
   subject = if @question == :place { speaker } else { "it" }
   choices = either(@question.facts())
-  if @conditions.is_empty() { return "Is {subject} {choices}?" }
-  "If it’s {@condition()}: is {subject} {choices}?"
+  condition = @condition() else return "Is {subject} {choices}?"
+  "If it’s {condition}: is {subject} {choices}?"
 }
 
 fn either(facts: [Fact]) -> Text {

@@ -1,7 +1,8 @@
+import ./circumstances { describe }
 import ./evidence { choices, fits, possible }
 import ./house_style { treatment_for }
 import ./key { next_question }
-import ./script { all_scenes }
+import ./script { Scene, all_scenes, plain_scene }
 
 const mara = Cue {
   wording: "Down  HERE…",
@@ -43,7 +44,7 @@ test "a script that says nothing gets every question, each with its condition" {
     2. If it’s spoken aloud: is it heard through the open air, through a wall or door, or over a radio or phone?
     3. If it’s spoken aloud, and heard through the open air: is it in an ordinary voice, faint, shouted, or sung?
     4. If it’s thought: is it a private thought or sent mind to mind?
-    5. If it’s spoken aloud or thought: is the speaker in the panel or out of it?
+    5. If it’s spoken aloud, and heard through the open air, and in an ordinary voice or faint; or if it’s thought, and a private thought: is the speaker in the panel or out of it?
     """
 }
 
@@ -66,15 +67,75 @@ test "on every way through the key, a writer who answers just what the note asks
     for meant in all_scenes {
       if not fits(meant, answers) { continue }
       reply = asked
-        .filter(
-          query => query.conditions.all(
-            facts => facts.any(fact => meant.answer_to(fact.question) == fact)
-          )
-        )
+        .filter(query => describe(query.needed_in, meant))
         .map(query => Answer.known(meant.answer_to(query.question)))
       expect possible(answers + reply) == [treatment_for(meant)]
     }
   }
+}
+
+// How a writer takes the note's words. This is kept apart from `phrase`, to catch a slip there.
+table meaning(words: Str) -> Fact? {
+  "spoken aloud"               => :spoken
+  "thought"                    => :thought
+  "narration"                  => :narrated
+  "in the panel"               => :in_panel
+  "out of it"                  => :off_panel
+  "heard through the open air" => :air
+  "through a wall" or "door"   => :wall
+  "over a radio" or "phone"    => :radio
+  "in an ordinary voice"       => :ordinary
+  "faint"                      => :faint
+  "shouted"                    => :shouted
+  "sung"                       => :sung
+  "a private thought"          => :unheard
+  "sent mind to mind"          => :sent
+  else                         => none
+}
+
+fn pick(alternatives: Str, meant: Scene) -> Fact? {
+  parts = alternatives.replace(", or ", ", ").replace(" or ", ", ").split_text(", ")
+  facts = parts.map(part => meaning(part) else panic("the writer can't follow the note"))
+  facts.first_where(fact => meant.answer_to(fact.question) == fact)
+}
+
+// A writer who has only the note's sentences to go by, and skips any whose "if" isn't so.
+fn reply_to(note: Str, meant: Scene) -> List<Answer> {
+  var reply = List<Answer>()
+  for line in note.lines().filter(line => line.ends_with("?")) {
+    (before, after) =
+      line.replace("Mara", "it").replace("Is it ", ": is it ").trim_suffix("?").cut_text(": is it ")
+    if before.cut_text("If it’s ").1 is some(condition) {
+      clauses = condition.split_text("; or if it’s ")
+      if not clauses.any(
+        clause => clause.split_text(", and ").all(part => pick(part, meant) is not none)
+      ) {
+        continue
+      }
+    }
+
+    reply.push(:known(pick(after else "", meant) else panic("the true answer isn't offered")))
+  }
+
+  reply
+}
+
+test "on every way through the key, the note's sentences get a full reply with nothing to spare" {
+  for answers in endings([]) {
+    note = draft_note(mara, answers) else ""
+    for meant in all_scenes.filter(scene => fits(scene, answers)) {
+      reply = reply_to(note, meant)
+      expect possible(answers + reply) == [treatment_for(meant)]
+      for at in 0..reply.size {
+        expect possible(answers + reply[..at] + reply[at + 1..]).size > 1
+      }
+    }
+  }
+}
+
+test "a writer who replies that it's over a radio isn't asked where Mara is" {
+  note = draft_note(mara, Question.all.map(question => Answer.unknown(question))) else ""
+  expect reply_to(note, plain_scene.but(:radio)) == [:known(:spoken), :known(:radio)]
 }
 
 test "the key supposes only what she has found that the script doesn't say" {

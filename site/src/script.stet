@@ -50,6 +50,8 @@ pub fn Scene.answer_to(self, question: Question) -> Fact {
   }
 }
 
+pub fn Scene.has(self, fact: Fact) -> Bool { @answer_to(fact.question) == fact }
+
 // The same scene, with one fact put in the place of its rival.
 pub fn Scene.but(self, fact: Fact) -> Scene {
   match fact.question {
