@@ -49,6 +49,9 @@ pub fn matters(question: Question, answers: [Answer]) -> Bool {
 }
 
 pub fn scenes_turning_on(question: Question, answers: [Answer]) -> List<Scene> {
+  claim every scene: Scene { result.has(scene) == turns_on(scene, question, answers) }
+
+  prove every scene: Scene { all_scenes.has(scene) } by { is_listed(scene) }
   all_scenes.filter(scene => turns_on(scene, question, answers))
 }
 

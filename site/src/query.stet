@@ -1,8 +1,9 @@
 // The note to the writer.
-import ./circumstances { Circumstance, sum_up }
+import ./circumstances { Circumstance, agree, describe, sum_up }
 import ./cue { Cue }
-import ./evidence { Answer, matters, scenes_turning_on }
-import ./script { Fact, Question }
+import ./evidence { Answer, fits, matters, one_reply_settles_it, scenes_turning_on }
+import ./house_style { treatment_for }
+import ./script { Fact, Question, Scene }
 
 // A question for the writer, who can skip it except in these circumstances.
 pub data Query { question: Question, needed_in: List<Circumstance> }
@@ -15,12 +16,88 @@ pub fn queries(answers: [Answer]) -> List<Query> {
     result.any(query => query.question == question) == matters(question, answers)
   }
 
+  claim asks_just_enough(result, answers)
+
   open = note_order.filter(question => matters(question, answers))
   List.filled_by(open.size, at => Query.after(open[..at], open[at], answers))
 }
 
+// Whatever the writer meant, each question is put just when the replies so far leave it open.
+spec fn asks_just_enough(asked: [Query], answers: [Answer]) -> Bool {
+  every at, query in asked {
+    every meant: Scene {
+      describe(query.needed_in, meant)
+        == is_still_open(query.question, asked[..at].map(it => it.question), meant, answers)
+    }
+  }
+}
+
+// Whether two scenes that differ only on this question are lettered differently, though both are
+// true to the script, and to what the writer would reply to the earlier questions.
+spec fn is_still_open(
+  question: Question,
+  earlier: [Question],
+  meant: Scene,
+  answers: [Answer],
+) -> Bool {
+  any scene: Scene {
+    agree(scene, meant, earlier) and fits(scene, answers) and any fact: Fact {
+      fact.question == question
+        and fits(scene.but(fact), answers)
+        and treatment_for(scene.but(fact)) != treatment_for(scene)
+    }
+  }
+}
+
+// A writer who skips all that the note lets them skip still leaves only one treatment.
+pub proof fn skipping_loses_nothing(answers: [Answer], meant: Scene, other: Scene) {
+  require fits(meant, answers) and fits(other, answers)
+  claim if queries(answers) returns asked {
+    if give_same_reply(meant, other, asked) { treatment_for(meant) == treatment_for(other) }
+  }
+
+  if queries(answers) returns asked and give_same_reply(meant, other, asked) {
+    settles_from(0, asked, answers, meant, other)
+  }
+}
+
+spec fn give_same_reply(meant: Scene, other: Scene, asked: [Query]) -> Bool {
+  every query in asked {
+    if describe(query.needed_in, meant) {
+      meant.answer_to(query.question) == other.answer_to(query.question)
+    }
+  }
+}
+
+// Turns the other scene into the one that was meant, a question at a time.
+proof fn settles_from(at: Int, asked: [Query], answers: [Answer], meant: Scene, other: Scene) {
+  require 0 <= at <= asked.size and asks_just_enough(asked, answers)
+  require every question: Question {
+    if matters(question, answers) { asked.any(query => query.question == question) }
+  }
+
+  require fits(meant, answers) and fits(other, answers) and give_same_reply(meant, other, asked)
+  require agree(other, meant, asked[..at].map(it => it.question))
+  claim treatment_for(meant) == treatment_for(other)
+  decreases asked.size - at
+
+  if at == asked.size {
+    one_reply_settles_it(answers, meant, other)
+  } else {
+    nearer = other.but(meant.answer_to(asked[at].question))
+    prove fits(nearer, answers)
+    prove treatment_for(nearer) == treatment_for(other)
+    settles_from(at + 1, asked, answers, meant, nearer)
+  }
+}
+
 // The question, for a writer who has just answered the earlier ones.
 fn Query.after(earlier: [Question], question: Question, answers: [Answer]) -> Query {
+  claim result.question == question
+  claim every meant: Scene {
+    describe(result.needed_in, meant) == is_still_open(question, earlier, meant, answers)
+  }
+
   Query { question, needed_in: sum_up(scenes_turning_on(question, answers), earlier) }
 }
 
