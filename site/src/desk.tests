@@ -1,4 +1,4 @@
-import test_tabs { css, open_tab }
+import test_tabs { css, open_tab, wait }
 
 with test_tabs
 
@@ -29,4 +29,37 @@ test "the key still works if nothing can be saved, or what's saved is damaged" {
   tab.click("In the panel")
   expect tab.texts(css(".given")) == ["Thought", "In the panel"]
   expect tab.value("The line") == "Still here."
+}
+
+test "after a changed answer, the whole page is as it would be after a fresh start" {
+  (keys, question, change, fresh_keys) = each(
+    ("a b a c", "place", "a", "a a a c"),
+    ("a b d b", "voice", "b", "b b"),
+    ("a b c", "route", "d", "a b d"),
+    ("d c d e c", "route", "c", "d c c c"),
+  )
+
+  changed = open_tab("/")
+  for key in keys.words() { changed.press(key) }
+  changed.click(css("[aria-label^='Change {question}']"))
+  changed.press(change)
+  fresh = open_tab("/", browser: "another")
+  for key in fresh_keys.words() { fresh.press(key) }
+  wait(1s)
+  expect changed.count(css(".given")) == fresh_keys.words().list().size
+  expect changed.screen() == fresh.screen()
+  tail = css(".as-burst .outline")
+  expect changed.attribute(tail, "points") == fresh.attribute(tail, "points")
+}
+
+test "changing each answer to an unknown takes no specimen off the plate" {
+  tab = open_tab("/")
+  for key in "a b a b".words() { tab.press(key) }
+  for (question, count) in [("delivery", 4), ("place", 6), ("route", 8), ("voice", 12)] {
+    before = tab.texts(css(".standing .name"))
+    tab.click(css("[aria-label^='Change {question}']"))
+    tab.click("The script doesn’t say")
+    after = tab.texts(css(".standing .name"))
+    expect after.size == count and before.all(name => after.has(name))
+  }
 }

@@ -48,15 +48,27 @@ pub fn matters(question: Question, answers: [Answer]) -> Bool {
   all_scenes.any(scene => turns_on(scene, question, answers))
 }
 
+// Whether the scene fits, and another answer that fits would give it another treatment.
+pub spec fn hinges_on(scene: Scene, question: Question, answers: [Answer]) -> Bool {
+  opaque
+
+  fits(scene, answers) and any fact: Fact {
+    fact.question == question
+      and fits(scene.but(fact), answers)
+      and treatment_for(scene.but(fact)) != treatment_for(scene)
+  }
+}
+
 pub fn scenes_turning_on(question: Question, answers: [Answer]) -> List<Scene> {
-  claim every scene: Scene { result.has(scene) == turns_on(scene, question, answers) }
+  claim every scene: Scene { result.has(scene) == hinges_on(scene, question, answers) }
 
   prove every scene: Scene { all_scenes.has(scene) } by { is_listed(scene) }
   all_scenes.filter(scene => turns_on(scene, question, answers))
 }
 
-// Whether the scene fits, and another answer that fits would give it another treatment.
 fn turns_on(scene: Scene, question: Question, answers: [Answer]) -> Bool {
+  claim result == hinges_on(scene, question, answers)
+
   fits(scene, answers)
     and Fact.all.any(
       fact => fact.question == question

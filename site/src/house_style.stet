@@ -44,6 +44,20 @@ claim every treatment: Treatment {
   any scene in all_scenes { treatment_for(scene) == treatment }
 }
 
+// A wall or a radio decides the treatment of speech, however loud it is and wherever the speaker
+// is.
+claim every scene: Scene {
+  (treatment_for(scene) == :muffled) == (scene.has(:spoken) and scene.has(:wall))
+    and (treatment_for(scene) == :radio) == (scene.has(:spoken) and scene.has(:radio))
+}
+
+// A burst or a song is one treatment wherever the speaker is.
+claim every scene: Scene {
+  if treatment_for(scene) is :burst | :song {
+    treatment_for(scene.but(:in_panel)) == treatment_for(scene.but(:off_panel))
+  }
+}
+
 const faint_and_off = Scene {
   voice: :spoken,
   place: :off_panel,

@@ -1,10 +1,11 @@
 // The lines that she has looked up, which are kept because a writer can take days to reply.
 import json { Json }
 import ./cue { Cue }
-import ./evidence { Answer, possible }
-import ./house_style { Treatment }
+import ./evidence { Answer, fits, is_possible, keeps_what_was_meant, possible }
+import ./house_style { Treatment, treatment_for }
 import ./key { Key, next_question }
 import ./query { draft_note }
+import ./script { Scene }
 
 pub data Entry is Json { cue: Cue = Cue {}, answers: List<Answer> = [] }
 
@@ -14,7 +15,22 @@ pub type Outcome = unfinished | named(Treatment) | queried(note: Text)
 pub fn Entry.key(self) -> Key { Key.afresh(@answers) }
 
 pub fn Entry.outcome(self) -> Outcome {
+  // A balloon is named only if it's right for everything that the writer could have meant.
+  claim if result is :named(treatment) {
+    every meant: Scene {
+      if fits(meant, @answers) { treatment_for(meant) == treatment }
+    }
+  }
+
+  claim if result is :queried(note) and @cue.has_words() { note.contains("“{@cue.wording}”") }
+
   answers = @key().answers
+  prove every meant: Scene {
+    if fits(meant, @answers) { is_possible(treatment_for(meant), answers) }
+  } by {
+    keeps_what_was_meant(answers, meant)
+  }
+
   if next_question(answers) is not none { return :unfinished }
   if possible(answers) is [only] { return :named(only) }
   :queried(draft_note(@cue, answers) else panic("some question tells any two treatments apart"))

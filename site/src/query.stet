@@ -1,7 +1,7 @@
 // The note to the writer.
 import ./circumstances { Circumstance, agree, describe, sum_up }
 import ./cue { Cue }
-import ./evidence { Answer, fits, matters, one_reply_settles_it, scenes_turning_on }
+import ./evidence { Answer, fits, hinges_on, matters, one_reply_settles_it, scenes_turning_on }
 import ./house_style { treatment_for }
 import ./script { Fact, Question, Scene }
 
@@ -32,20 +32,17 @@ spec fn asks_just_enough(asked: [Query], answers: [Answer]) -> Bool {
   }
 }
 
-// Whether two scenes that differ only on this question are lettered differently, though both are
-// true to the script, and to what the writer would reply to the earlier questions.
+// Whether the treatment could still hinge on this, after the writer's earlier replies.
 spec fn is_still_open(
   question: Question,
   earlier: [Question],
   meant: Scene,
   answers: [Answer],
 ) -> Bool {
+  opaque
+
   any scene: Scene {
-    agree(scene, meant, earlier) and fits(scene, answers) and any fact: Fact {
-      fact.question == question
-        and fits(scene.but(fact), answers)
-        and treatment_for(scene.but(fact)) != treatment_for(scene)
-    }
+    agree(scene, meant, earlier) and hinges_on(scene, question, answers)
   }
 }
 

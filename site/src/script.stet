@@ -41,6 +41,8 @@ pub data Scene { voice: Fact, place: Fact, route: Fact, delivery: Fact, audience
     and audience.question == :audience
 
 pub fn Scene.answer_to(self, question: Question) -> Fact {
+  claim result.question == question
+
   match question {
     :voice => @voice
     :place => @place
@@ -54,6 +56,11 @@ pub fn Scene.has(self, fact: Fact) -> Bool { @answer_to(fact.question) == fact }
 
 // The same scene, with one fact put in the place of its rival.
 pub fn Scene.but(self, fact: Fact) -> Scene {
+  claim every question: Question {
+    result.answer_to(question)
+      == if question == fact.question { fact } else { @answer_to(question) }
+  }
+
   match fact.question {
     :voice => Scene { ..self, voice: fact }
     :place => Scene { ..self, place: fact }
