@@ -20,6 +20,8 @@ pub fn sum_up(scenes: [Scene], questions: [Question]) -> List<Circumstance> {
   if scenes.is_empty() { return [] }
   first = questions.first() else return [Circumstance { conditions: [] }]
   branches = first.facts().map(fact => branch(fact, scenes, questions[1..]))
+
+  // Each scene is on just one branch, which is that of its answer to the first question.
   prove every meant: Scene {
     is_on_branch(meant, branches) == any scene in scenes { agree(scene, meant, questions) }
   } by {
@@ -30,6 +32,11 @@ pub fn sum_up(scenes: [Scene], questions: [Question]) -> List<Circumstance> {
 
     prove any it in branches { it.fact == meant.answer_to(first) }
     prove every it in branches { meant.has(it.fact) == (it.fact == meant.answer_to(first)) }
+
+    // That branch alone decides.
+    prove every it in branches {
+      if meant.has(it.fact) { describe(it.rest, meant) == any scene in scenes { agree(scene, meant, questions) } }
+    }
   }
 
   merged(branches, first)
@@ -60,13 +67,7 @@ fn merged(branches: [Branch], question: Question) -> List<Circumstance> {
 
   claim every meant: Scene { describe(result, meant) == is_on_branch(meant, branches) }
 
-  if branches.all(it => it.rest == branches[0].rest) {
-    prove every meant: Scene {
-      any it in branches { it.fact == meant.answer_to(question) and meant.has(it.fact) }
-    }
-
-    return branches[0].rest
-  }
+  if branches.all(it => it.rest == branches[0].rest) { return branches[0].rest }
 
   var found = List<Circumstance>(), done = List<List<Circumstance>>()
   for at, one in branches {

@@ -19,7 +19,11 @@ pub fn queries(answers: [Answer]) -> List<Query> {
   claim asks_just_enough(result, answers)
 
   open = note_order.filter(question => matters(question, answers))
-  List.filled_by(open.size, at => Query.after(open[..at], open[at], answers))
+  asked = List.filled_by(open.size, at => Query.after(open[..at], open[at], answers))
+
+  // So the questions that each comes after are the ones before it in the note.
+  prove asked.map(it => it.question) == open
+  asked
 }
 
 // Whatever the writer meant, each question is put just when the replies so far leave it open.
@@ -82,8 +86,9 @@ proof fn settles_from(at: Int, asked: [Query], answers: [Answer], meant: Scene, 
     one_reply_settles_it(answers, meant, other)
   } else {
     nearer = other.but(meant.answer_to(asked[at].question))
-    prove fits(nearer, answers)
-    prove treatment_for(nearer) == treatment_for(other)
+
+    // If the question was put, the two agreed on it already. If not, it makes no difference.
+    prove fits(nearer, answers) and treatment_for(nearer) == treatment_for(other)
     settles_from(at + 1, asked, answers, meant, nearer)
   }
 }
