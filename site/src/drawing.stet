@@ -8,6 +8,7 @@ import ./ornaments { Ornaments }
 import ./pen { path_data }
 import ./scenery { Scenery }
 import ./specimen { shape_of, slant_of }
+import ./svg_text { fit_for_xml }
 
 pub view Specimen(treatment: Treatment, rows: [Row], is_off_panel: Bool) {
   live balloon = Balloon.around(rows, shape_of(treatment, is_off_panel))
@@ -77,7 +78,7 @@ view LetteredRow(row: Row, ink: Ink) {
       style.white-space="pre"
       style.unicode-bidi="plaintext"
     >
-      {piece.text}
+      {fit_for_xml(piece.text)}
     </text>
   }
 }

@@ -186,6 +186,10 @@ test "a very long line is drawn to its end, and leaves nothing behind when it's 
   expect read_back(tab, ".plate", :caption) == "Oh."
 }
 
+test "a vertical tab is a space in type too, where the browser would draw a box" {
+  expect open_with_line("да\u{b}нет").has_text(css(".as-caption text"), "да нет")
+}
+
 test "the browser shows every row, inside an outline that's inside its panel" {
   tab = open_with_line("One ♪\ntwo\nthree\nfour\nfive\nsix\nseven @")
   tab.click("Look closer: Burst")
@@ -198,7 +202,7 @@ test "the browser shows every row, inside an outline that's inside its panel" {
   }
 }
 
-// An off-panel tail ends right on the border, so this allows for half the width of a line.
+// An off-panel tail ends right on the border, so this allows a pixel for rounding.
 fn is_within(inner: BoundingBox, outer: BoundingBox) -> Bool {
   slack = 1.0
   outer.x - slack < inner.x
