@@ -35,7 +35,9 @@ pub fn sum_up(scenes: [Scene], questions: [Question]) -> List<Circumstance> {
 
     // That branch alone decides.
     prove every it in branches {
-      if meant.has(it.fact) { describe(it.rest, meant) == any scene in scenes { agree(scene, meant, questions) } }
+      if meant.has(it.fact) {
+        describe(it.rest, meant) == any scene in scenes { agree(scene, meant, questions) }
+      }
     }
   }
 

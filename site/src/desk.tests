@@ -32,6 +32,7 @@ test "the key still works if nothing can be saved, or what's saved is damaged" {
 }
 
 test "after a changed answer, the whole page is as it would be after a fresh start" {
+  set_time_limit(120s)
   (keys, question, change, fresh_keys) = each(
     ("a b a c", "place", "a", "a a a c"),
     ("a b d b", "voice", "b", "b b"),

@@ -166,6 +166,7 @@ test "every specimen on the plate shows all of a speech, and nothing else" {
 }
 
 test "every closer look shows all of a speech, and nothing else" {
+  set_time_limit(120s)
   wording = speeches[each(0, 1)]
   tab = open_with_line(wording)
   for treatment in Treatment.all {

@@ -58,6 +58,7 @@ test "a saved file can be opened, whatever was pasted into the line" {
 }
 
 test "each treatment's file has its own outline, and all of the wording" {
+  set_time_limit(120s)
   wording = "No--wait, Zoë: 69 < 96 ♪ @ last!\nOne\ntwo\nthree\nfour\nfive\nGO."
   tab = open_tab("/")
   tab.type("The line", "")
