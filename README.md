@@ -27,28 +27,48 @@ page shows that answer, is only tested.
 
 **An unknown answer never eliminates a treatment.** This is proved, for a new answer and a changed
 one. It's also proved that if your answers are true to what the writer meant, the house style's
-treatment for that is never dropped.
+treatment for that is never dropped, and no other is ever named. That each treatment does get named
+is tested.
 
 **Changing an earlier answer is the same as starting afresh with it.** Later answers are kept for as
 long as a fresh start would ask for them. The key stops at the first new question, and forgets the
 rest. It's proved that it holds only answers that a fresh start would have asked for, and that the
 same answers give the same key however they were reached.
 
-**The note asks only what would settle the choice.** It's proved that it has a question just when
-that could change the treatment, that it never has one that the script has answered, and that
-answering them all leaves one treatment. Its sentences, and conditions such as "If it's spoken
-aloud", are only tested. The conditions are tried on every way through the key.
+**The note asks only what would settle the choice.**
 
-**Your wording is never altered.** It's proved that a balloon's rows, joined up, are byte for byte
-what you typed, so there are no added capitals or hyphens. Choosing the breaks, turning the rows
-into pen strokes and quoting the line in the note are only tested. A word of over 40 characters runs
-on to the next row, spaces at a row's ends take no room, and a blank line shows stand-in words.
+- It's proved that it has a question just when that could change the treatment, and never one that
+  the script has answered.
+- It's proved that a question's condition, such as "If it's spoken aloud", holds just when the
+  writer's earlier replies leave the treatment hanging on that question. A writer who skips the
+  others still leaves only one treatment.
+- Putting that into sentences is only tested. On every way through the key, and for everything that
+  the writer could mean, a test replies from the note's words alone. The reply has to settle the
+  choice, and to fail to with any one answer left out. The key's own "Supposing…" is only tested too.
+
+**Your wording is never altered.**
+
+- It's proved that a balloon's rows, joined up, are byte for byte what you typed, so there are no
+  added capitals or hyphens. Each row's ink is proved to be just what the pen writes for that row's
+  text, or else that text in type, less any spaces at its ends.
+- It's proved that the note has the whole line in quotation marks, unless the line is blank.
+- The pen itself, where rows break and sit, and what's drawn are only tested. The tests' proofreader
+  reads ink back into text by its shapes and gaps. It reads every pair of the alphabet's characters,
+  every accent on A to Z and a to z, and generated lines. It also reads each treatment on the plate,
+  in the closer look and in a saved file.
+- That a drawing looks like its character was checked by eye, on a
+  [proof sheet](site/src/golden/proof_sheet.txt) that a test holds the alphabet to.
 
 **Your wording always fits inside the outline.** The page letters in an alphabet of its own, so it
 knows where the ink is. It's proved that all of a row's pen points are in that row's box, that every
 point of the box and of a margin round it is inside the outline, and that the pens are too thin to
-cross the margin. Emoji and other writing systems are set in the browser's type, scaled to a box.
-That box is proved to be inside, but that the browser keeps to it is only tested.
+cross the margin. The outline grows until it passes a proved check, and that it ever does is only
+tested. Emoji and other writing systems are set in the browser's type, scaled to a box. That box is
+proved to be inside, but that the browser keeps to it is only tested.
+
+**A saved file can be opened.** The file goes through a filter, which is proved to leave no
+character that XML forbids, and to change no other. That the whole file is well formed is only
+tested, with a strict XML reader.
 
 ## Choices that the brief left open
 
@@ -57,6 +77,11 @@ That box is proved to be inside, but that the browser keeps to it is only tested
 - A wall or a radio decides the treatment, however loud the voice is.
 - A burst or a song is one treatment wherever the speaker is. Only its tail moves, so the writer
   isn't asked about that.
+- A word of over 40 characters runs on to the next row, and a blank line shows stand-in words.
+- The pen draws every kind of space alike. Spaces at a row's ends take no room, and nor does an
+  invisible character such as a soft hyphen.
+- In a balloon and its file, a vertical tab or a form feed is a space, and any other character that
+  XML forbids is the replacement mark, U+FFFD. The notebook and the note keep what you typed.
 - Tabs share the notebook, and show the same line.
 
 ## The code, in site/src
@@ -64,8 +89,8 @@ That box is proved to be inside, but that the browser keeps to it is only tested
 | For | Files |
 |-|-|
 | The key | script, house_style (the table that all else follows), evidence, key, seating |
-| The note and the notebook | cue, query, notebook |
-| Lettering | alphabet, pen, stacking, lettering |
+| The note and the notebook | cue, circumstances, query, notebook |
+| Lettering | alphabet, pen, stacking, lettering, svg_text |
 | Balloons | geometry, edges, tails, panel, enclosing, balloon |
 | Each treatment's look and description | specimen, ink, field_notes |
 | State and actions | desk, keyboard, saving |
