@@ -68,7 +68,7 @@ proved to be inside, but that the browser keeps to it is only tested.
 
 **A saved file can be opened.** The file goes through a filter, which is proved to leave no
 character that XML forbids, and to change no other. That the whole file is well formed is only
-tested, with a strict XML reader.
+tested, with a small, strict reader of the tests' own.
 
 ## Choices that the brief left open
 

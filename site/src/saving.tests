@@ -1,30 +1,19 @@
 // These open the saved file with a strict XML reader.
 import test_tabs { becomes_true, css, open_tab }
-import xml
 import ./proofreader { InkedRow, as_seen, proofread, read_type }
 import ./specimen { slant_of }
+import ./svg_reader { read_svg }
 
 with test_tabs
 
-fn attribute(tag: xml.StartTag, name: Str) -> Text? {
-  tag.attributes.first_where(it => it.name == name)?.value
-}
-
 fn read_back(svg: Str, treatment: Treatment) -> Text {
+  tags = read_svg(svg) else panic("the file can't be opened")
   var rows = List<InkedRow>()
-  for event in xml.read_all(svg, xml.Limits {}) {
-    match event {
-      :open(tag) if attribute(tag, "class") == "hand" => {
-        rows.push(InkedRow { path: attribute(tag, "d") else panic("no path"), pieces: [] })
-      }
-      :open(tag) if tag.name == "text" => {
-        rows[rows.size - 1].pieces.push(read_type("", name => attribute(tag, name)))
-      }
-      :text(text) => {
-        edit pieces = rows[rows.size - 1].pieces
-        pieces[pieces.size - 1].text.add(text)
-      }
-      else => {}
+  for tag in tags {
+    if tag.attributes.get("class") == "hand" {
+      rows.push(InkedRow { path: tag.attributes.get("d") else panic("no path"), pieces: [] })
+    } else if tag.name == "text" {
+      rows[rows.size - 1].pieces.push(read_type(tag.text, name => tag.attributes.get(name)))
     }
   }
 
@@ -48,8 +37,9 @@ test "a saved file can be opened, whatever was pasted into the line" {
 
   expect tab.downloads().size == 4
   for file in tab.downloads() {
-    expect xml.read_all(file.text(), xml.Limits {})[0] is :open(root)
-      and (root.uri, root.name) == ("http://www.w3.org/2000/svg", "svg")
+    expect read_svg(file.body) is some([root, ..])
+      and root.name == "svg"
+      and root.attributes.get("xmlns") == "http://www.w3.org/2000/svg"
   }
 
   expect tab.downloads()[0].text().contains(`aria-label="Caption: first second"`)
