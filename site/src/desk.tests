@@ -1,4 +1,4 @@
-import test_tabs { css, open_tab, wait }
+import test_tabs { BrowserTab, css, open_tab, wait }
 
 with test_tabs
 
@@ -63,4 +63,54 @@ test "changing each answer to an unknown takes no specimen off the plate" {
     after = tab.texts(css(".standing .name"))
     expect after.size == count and before.all(name => after.has(name))
   }
+}
+
+// A tab that's frozen in the background doesn't hear what other tabs save.
+fn save_unheard(tab: BrowserTab, wordings: [Text], open: Int) {
+  entries = wordings.map(wording => `{"cue":{"wording":"` + wording + `"}}`).join(",")
+  tab.store(
+    :local,
+    "notebook",
+    `{"entries":[` + entries + `],"open":` + "{open}\}",
+    is_heard: false,
+  )
+}
+
+test "a tab that missed a turn to the next line still types on the line that it shows" {
+  tab = open_tab("/")
+  save_unheard(tab, ["One"], 0)
+  tab.reload()
+  save_unheard(tab, ["One", "Two"], 1)
+  tab.press_in("The line", "s")
+  expect tab.texts(css(".words")) == ["Ones", "Two"] and tab.value("The line") == "Ones"
+}
+
+test "a tab that missed a turn to the next line still answers for the line that it shows" {
+  tab = open_tab("/")
+  save_unheard(tab, ["One"], 0)
+  tab.reload()
+  save_unheard(tab, ["One", "Two"], 1)
+  tab.click("Neither: it’s narration")
+  expect tab.texts(css(".words, .result")) == ["One", "Caption", "Two", "Unfinished"]
+}
+
+test "a tab that missed a removal still removes or opens the line that was clicked" {
+  tab = open_tab("/")
+  save_unheard(tab, ["One", "Two", "Three", "Four", "Five"], 0)
+  tab.reload()
+  save_unheard(tab, ["Two", "Three", "Four", "Five"], 0)
+  tab.click("Remove line 2")
+  expect tab.texts(css(".words")) == ["Three", "Four", "Five"]
+  save_unheard(tab, ["Four", "Five"], 1)
+  tab.click(css(".lines li:nth-child(2) .entry"))
+  expect tab.value("The line") == "Four"
+}
+
+test "if two tabs reword one line, both wordings are kept" {
+  tab = open_tab("/")
+  save_unheard(tab, ["One"], 0)
+  tab.reload()
+  save_unheard(tab, ["One, at great length"], 0)
+  tab.press_in("The line", "s")
+  expect tab.texts(css(".words")) == ["One, at great length", "Ones"]
 }
