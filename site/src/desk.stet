@@ -17,11 +17,8 @@ const first_cue = Cue {
   location: "Page 4, panel 2",
 }
 
-live saved = storage.slot(
-  "notebook",
-  Notebook { entries: [Entry { cue: first_cue }] },
-  on.outside_change: forget_gestures(),
-)
+live saved =
+  storage.slot("notebook", Notebook(Entry { cue: first_cue }), on.outside_change: forget_gestures())
 
 pub live notebook = @saved.value
 pub live entry = @notebook.entries[@notebook.open]
@@ -47,7 +44,7 @@ pub fn rows_for(treatment: Treatment) -> List<Row> {
   if slant_of(treatment) == :italic { @italic_rows } else { @upright_rows }
 }
 
-pub fn set_cue(typed: Cue) { @saved.change(it => it.entries[it.open].cue = typed) }
+pub fn set_cue(typed: Cue) { revise(Entry { ..@entry, cue: typed }) }
 
 pub fn left_by(answer: Answer) -> List<Treatment> { possible(@key.answering(answer).answers) }
 
@@ -71,19 +68,18 @@ pub fn start_new_line() {
   Window.focus("wording")
 }
 
-pub fn turn_to(at: Int) {
-  // Another tab may just have removed the line.
-  @saved.change(it => if at < it.entries.size { it.open = at })
+pub fn turn_to(seen: Entry, seen_at: Int) {
+  @saved.change(it => it.turn_to(seen, seen_at))
   reopen(none)
 }
 
-pub action remove_line(at: Int) {
+pub action remove_line(seen: Entry, seen_at: Int) {
   overlap if running
 
-  removed = @saved.change(it => it.remove(at)) else return
+  at = @saved.change(it => it.remove(seen, seen_at)) else return
   forget_gestures()
   if await toasts.show_with_button("The line was removed.", "Undo") {
-    @saved.change(it => it.put_back(removed, at))
+    @saved.change(it => it.put_back(seen, at))
   }
 }
 
@@ -92,8 +88,13 @@ fn forget_gestures() {
   @considered = none
 }
 
+fn revise(revised: Entry) {
+  seen = @entry
+  @saved.change(it => it.revise(seen, revised))
+}
+
 fn move_to(next: Key) {
-  @saved.change(it => it.entries[it.open].answers = next.answers)
+  revise(Entry { ..@entry, answers: next.answers })
   reopen(none)
 }
 

@@ -23,7 +23,11 @@ pub view Lines() {
 
 view Line(at: Int, entry: Entry) {
   <li>
-    <button class="plain entry" aria-current={at == desk.notebook.open} on.click={desk.turn_to(at)}>
+    <button
+      class="plain entry"
+      aria-current={at == desk.notebook.open}
+      on.click={desk.turn_to(entry, at)}
+    >
       <span class="words">
         if entry.cue.has_words() { {entry.cue.wording} } else { "(no words yet)" }
       </span>
@@ -37,7 +41,7 @@ view Line(at: Int, entry: Entry) {
     <button
       class="ghost icon small"
       aria-label="Remove line {at + 1}"
-      on.click={if event.click_count < 2 { desk.remove_line(at) }}
+      on.click={if event.click_count < 2 { desk.remove_line(entry, at) }}
     >
       <Icon name={icons.x}/>
     </button>

@@ -36,8 +36,36 @@ pub fn Entry.outcome(self) -> Outcome {
   :queried(draft_note(@cue, answers) else panic("some question tells any two treatments apart"))
 }
 
-// `open` is the position of the entry that's on the desk.
-pub data Notebook is Json { entries: List<Entry>, open: Int = 0 } where 0 <= open < entries.size
+// `open` is the position of the entry that's on the desk. Another tab may have changed the notebook
+// since this one drew it, so a change to a line says what she had `seen` there.
+pub type Notebook { pub readonly entries: List<Entry>, pub readonly open: Int = 0 }
+  where 0 <= open < entries.size
+
+pub Notebook is Json
+
+pub fn Notebook.new(first: Entry) -> Notebook { Notebook { entries: [first] } }
+
+pub fn Notebook.revise(edit self, seen: Entry, revised: Entry) {
+  claim @entries[@open] == revised
+  claim if old @entries[@open] == seen { @open == old @open }
+
+  // Nothing is written over, except the one line that she was looking at.
+  claim every at, entry in old @entries { @entries[at] == entry or (at == @open and entry == seen) }
+
+  // If that line has been changed or removed meanwhile, hers is added beside the others.
+  claim @entries.size == old @entries.size + if old @entries.has(seen) { 0 } else { 1 }
+
+  _ = seen
+  @entries[@open] = revised
+}
+
+pub fn Notebook.turn_to(edit self, seen: Entry, seen_at: Int) {
+  claim @entries == old @entries
+  claim if @entries.has(seen) { @entries[@open] == seen } else { @open == old @open }
+
+  _ = seen
+  if 0 <= seen_at < @entries.size { @open = seen_at }
+}
 
 pub fn Notebook.turn_to_blank(edit self) {
   claim @entries[@open] == Entry {}
@@ -47,11 +75,21 @@ pub fn Notebook.turn_to_blank(edit self) {
   @open = @entries.size - 1
 }
 
-// The only entry can't be removed, since the desk always has one.
-pub fn Notebook.remove(edit self, at: Int) -> Entry? {
-  if @entries.size == 1 or not 0 <= at < @entries.size { return none }
-  if at < @open or @open == @entries.size - 1 { @open -= 1 }
-  @entries.remove(at)
+// Returns where the entry was. The only one can't be removed, since the desk always has one.
+pub fn Notebook.remove(edit self, seen: Entry, seen_at: Int) -> Int? {
+  spec before = old @entries
+  claim (result is none) == (before.size == 1 or not before.has(seen))
+  claim if result is some(at) {
+    before.get(at) == seen and @entries == before[..at] + before[at + 1..]
+  } else {
+    identical(self, old self)
+  }
+
+  _ = seen
+  if @entries.size == 1 or not 0 <= seen_at < @entries.size { return none }
+  if seen_at < @open or @open == @entries.size - 1 { @open -= 1 }
+  _ = @entries.remove(seen_at)
+  seen_at
 }
 
 pub fn Notebook.put_back(edit self, entry: Entry, was_at: Int) {

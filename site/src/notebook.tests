@@ -3,13 +3,14 @@ fn line(wording: Str) -> Entry { Entry { cue: Cue { wording } } }
 test "removing another line leaves the open one open, and removing that opens a neighbor" {
   (open, removed, expected) = each((1, 0, "b"), (1, 2, "b"), (2, 0, "c"), (1, 1, "c"), (2, 2, "b"))
   var notebook = Notebook { entries: [line("a"), line("b"), line("c")], open }
-  expect notebook.remove(removed) is not none
+  seen = notebook.entries[removed]
+  expect notebook.remove(seen, removed) == removed
   expect notebook.entries[notebook.open] == line(expected)
 }
 
 test "asking twice for a blank line adds one" {
   var notebook = Notebook { entries: [line("a")] }
-  expect notebook.remove(0) is none
+  expect notebook.remove(line("a"), 0) is none
   notebook.turn_to_blank()
   notebook.turn_to_blank()
   expect notebook == Notebook { entries: [line("a"), Entry {}], open: 1 }
