@@ -45,6 +45,11 @@ pub Notebook is Json
 
 pub fn Notebook.new(first: Entry) -> Notebook { Notebook { entries: [first] } }
 
+// The position tells apart lines that are alike.
+fn Notebook.locate(self, seen: Entry, seen_at: Int) -> Int? {
+  if @entries.get(seen_at) == seen { seen_at } else { try @entries.find(seen) }
+}
+
 pub fn Notebook.revise(edit self, seen: Entry, revised: Entry) {
   claim @entries[@open] == revised
   claim if old @entries[@open] == seen { @open == old @open }
@@ -55,16 +60,21 @@ pub fn Notebook.revise(edit self, seen: Entry, revised: Entry) {
   // If that line has been changed or removed meanwhile, hers is added beside the others.
   claim @entries.size == old @entries.size + if old @entries.has(seen) { 0 } else { 1 }
 
-  _ = seen
-  @entries[@open] = revised
+  if @locate(seen, @open) is some(at) {
+    @entries[at] = revised
+    @open = at
+  } else {
+    @entries.push(revised)
+    @open = @entries.size - 1
+  }
 }
 
 pub fn Notebook.turn_to(edit self, seen: Entry, seen_at: Int) {
   claim @entries == old @entries
   claim if @entries.has(seen) { @entries[@open] == seen } else { @open == old @open }
+  claim if @entries.get(seen_at) == seen { @open == seen_at }
 
-  _ = seen
-  if 0 <= seen_at < @entries.size { @open = seen_at }
+  if @locate(seen, seen_at) is some(at) { @open = at }
 }
 
 pub fn Notebook.turn_to_blank(edit self) {
@@ -85,11 +95,11 @@ pub fn Notebook.remove(edit self, seen: Entry, seen_at: Int) -> Int? {
     identical(self, old self)
   }
 
-  _ = seen
-  if @entries.size == 1 or not 0 <= seen_at < @entries.size { return none }
-  if seen_at < @open or @open == @entries.size - 1 { @open -= 1 }
-  _ = @entries.remove(seen_at)
-  seen_at
+  if @entries.size == 1 { return none }
+  at = try @locate(seen, seen_at)
+  if at < @open or @open == @entries.size - 1 { @open -= 1 }
+  _ = @entries.remove(at)
+  at
 }
 
 pub fn Notebook.put_back(edit self, entry: Entry, was_at: Int) {

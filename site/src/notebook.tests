@@ -20,3 +20,8 @@ test "saved answers that are jumbled or at odds are put right" {
   entry = Entry { answers: [:known(:radio), :known(:narrated), :known(:spoken)] }
   expect entry.key().answers == [:known(:narrated)] and entry.outcome() == :named(:caption)
 }
+
+test "of two lines that are alike, the one that was clicked is removed" {
+  var notebook = Notebook { entries: [line("a"), line("b"), line("a")] }
+  expect notebook.remove(line("a"), 2) == 2
+}
