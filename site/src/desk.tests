@@ -114,3 +114,10 @@ test "if two tabs reword one line, both wordings are kept" {
   tab.press_in("The line", "s")
   expect tab.texts(css(".words")) == ["One, at great length", "Ones"]
 }
+
+// A test can't kill the browser, so this looks in the one area that outlasts that.
+test "the notebook is saved where a crash can't undo it" {
+  tab = open_tab("/")
+  tab.type("The line", "Last words.")
+  expect (tab.stored(:unsent, "notebook") else "").contains("Last words.")
+}
