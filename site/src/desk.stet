@@ -17,8 +17,12 @@ const first_cue = Cue {
   location: "Page 4, panel 2",
 }
 
+// Earlier versions of the page kept the notebook here. It's used until her next change.
+live earlier = storage.slot("notebook", Notebook(Entry { cue: first_cue }))
+
+// Only this area outlasts a crash of the browser.
 live saved =
-  storage.slot("notebook", Notebook(Entry { cue: first_cue }), on.outside_change: forget_gestures())
+  storage.slot("notebook", @earlier.value, area: :unsent, on.outside_change: forget_gestures())
 
 pub live notebook = @saved.value
 pub live entry = @notebook.entries[@notebook.open]

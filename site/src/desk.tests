@@ -21,7 +21,7 @@ test "a question that's reopened closes if another tab takes it away" {
 
 test "the key still works if nothing can be saved, or what's saved is damaged" {
   tab = open_tab("/")
-  tab.store(:local, "notebook", `{"entries":[],"open":3}`)
+  tab.store(each(:local, :unsent), "notebook", `{"entries":[],"open":3}`)
   tab.reload()
   tab.set_storage_full(true)
   tab.type("The line", "Still here.")
@@ -69,7 +69,7 @@ test "changing each answer to an unknown takes no specimen off the plate" {
 fn save_unheard(tab: BrowserTab, wordings: [Text], open: Int) {
   entries = wordings.map(wording => `{"cue":{"wording":"` + wording + `"}}`).join(",")
   tab.store(
-    :local,
+    :unsent,
     "notebook",
     `{"entries":[` + entries + `],"open":` + "{open}\}",
     is_heard: false,
@@ -120,4 +120,17 @@ test "the notebook is saved where a crash can't undo it" {
   tab = open_tab("/")
   tab.type("The line", "Last words.")
   expect (tab.stored(:unsent, "notebook") else "").contains("Last words.")
+}
+
+test "a notebook that an earlier version saved is carried over" {
+  tab = open_tab("/")
+  tab.store(
+    :local,
+    "notebook",
+    `{"entries":[{"cue":{"wording":"One"},"answers":[{"known":"narrated"}]},{"cue":{"wording":"Two"}}],"open":1}`,
+  )
+  tab.reload()
+  tab.press_in("The line", "s")
+  tab.reload()
+  expect tab.texts(css(".words, .result")) == ["One", "Caption", "Twos", "Unfinished"]
 }
