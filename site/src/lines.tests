@@ -1,4 +1,4 @@
-import test_tabs { css, open_tab }
+import test_tabs { BrowserTab, css, open_tab, wait }
 
 with test_tabs
 
@@ -74,4 +74,28 @@ test "a long speech is whole in the note, in the notebook and on the clipboard" 
   rest =
     "{speech} ”\n\nBefore I choose a balloon for this:\nIs the speaker in the panel or out of it?"
   expect tab.copied() == "“ Mara!\n\n{rest}\n\n* * *\n\n“ Ivo!\n\n{rest}"
+}
+
+fn open_with_lines(wordings: [Text]) -> BrowserTab {
+  tab = open_tab("/")
+  for at, wording in wordings {
+    if at > 0 { tab.click("Next line") }
+    tab.type("The line", wording)
+  }
+
+  tab
+}
+
+// Toasts count from the newest. The wait keeps this from being taken for a double click.
+fn undo(tab: BrowserTab, toast: Int) {
+  wait(600ms)
+  tab.click(css(".toast:nth-child({toast}) button", text: "Undo"))
+}
+
+test "two removed lines come back in order, if the first to go is the first to be undone" {
+  tab = open_with_lines(["A", "B", "C"])
+  for _ in 0..2 { tab.click("Remove line 1") }
+  undo(tab, 2)
+  undo(tab, 1)
+  expect tab.texts(css(".words")) == ["A", "B", "C"]
 }
