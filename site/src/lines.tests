@@ -99,3 +99,22 @@ test "two removed lines come back in order, if the first to go is the first to b
   undo(tab, 1)
   expect tab.texts(css(".words")) == ["A", "B", "C"]
 }
+
+test "whichever lines are removed, and in whatever order that's undone, they keep their order" {
+  set_time_limit(120s)
+  wordings: List<Text> = ["A", "B", "C"]
+  tab = open_with_lines(wordings)
+  for first in 1..=3 {
+    for second in 1..=2 {
+      for toast in 1..=2 {
+        tab.click("Remove line {first}")
+        tab.click("Remove line {second}")
+        undo(tab, toast)
+        shown = tab.texts(css(".words"))
+        expect shown.size == 2 and shown == shown.sorted()
+        undo(tab, 1)
+        expect tab.texts(css(".words")) == wordings
+      }
+    }
+  }
+}
