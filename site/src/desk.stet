@@ -3,6 +3,7 @@ import storage
 import widgets/toasts
 import ./cue { Cue }
 import ./evidence { Answer, possible }
+import ./gaps { Gaps }
 import ./house_style { Treatment }
 import ./key { Key, next_question }
 import ./lettering { Row, letter }
@@ -34,6 +35,8 @@ pub var reopened: Question? = none
 
 // The answer under her pointer. The plate fades whatever it would rule out.
 var considered: Answer? = none
+
+var gaps = Gaps()
 
 pub live remaining = possible(@key.answers)
 pub live would_remain = if @considered is some(answer) { left_by(answer) } else { @remaining }
@@ -81,9 +84,11 @@ pub action remove_line(seen: Entry, seen_at: Int) {
   overlap if running
 
   at = @saved.change(it => it.remove(seen, seen_at)) else return
+  place = @gaps.leave(at)
   forget_gestures()
   if await toasts.show_with_button("The line was removed.", "Undo") {
-    @saved.change(it => it.put_back(seen, at))
+    position = @gaps.fill(place)
+    @saved.change(it => it.put_back(seen, position))
   }
 }
 

@@ -102,10 +102,10 @@ pub fn Notebook.remove(edit self, seen: Entry, seen_at: Int) -> Int? {
   at
 }
 
-pub fn Notebook.put_back(edit self, entry: Entry, was_at: Int) {
+pub fn Notebook.put_back(edit self, entry: Entry, position: Int) {
   claim @entries[@open] == old @entries[@open]
 
-  at = was_at.clamp(0, @entries.size)
+  at = position.clamp(0, @entries.size)
   @entries.insert(at, entry)
   if at <= @open { @open += 1 }
 }
