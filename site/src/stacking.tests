@@ -29,3 +29,8 @@ test "no row starts with a closing mark" {
 test "a character is never cut in two" {
   expect stack("👩‍🚀".repeat(30)).all(row => row.replace("👩‍🚀", "").is_empty())
 }
+
+test "words that are strung together by dashes are broken between, and not through" {
+  expect stack("Wait—no—stop—please—don't—go—in—there—Mara—please")
+    == ["Wait—no—stop—please—don't—go—in—there—Mara—", "please"]
+}
