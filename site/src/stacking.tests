@@ -34,3 +34,53 @@ test "words that are strung together by dashes are broken between, and not throu
   expect stack("Wait—no—stop—please—don't—go—in—there—Mara—please")
     == ["Wait—no—stop—please—don't—go—in—there—Mara—", "please"]
 }
+
+const whole_words: List<Text> = [
+  "Mara",
+  "don't",
+  "won’t",
+  "1,000.50",
+  "10:30",
+  "нет",
+  "반갑습니다",
+  "ＳＯＳ１２",
+  "Do\u{ad}nau\u{ad}dampf\u{ad}schiff\u{ad}fahrts\u{ad}ge\u{ad}sell\u{ad}schaft",
+  "A".repeat(40),
+]
+
+const between_words: List<Text> = [
+  " ",
+  "\u{a0}",
+  "—",
+  "--",
+  "-",
+  "...",
+  "…",
+  "!",
+  "?!",
+  "/",
+  "*",
+  "” “",
+  ")(",
+  " \u{200e}",
+  "♪",
+  "😀",
+]
+
+test "a word of up to 40 letters stays on one row, whatever is between it and the next" {
+  for word in whole_words {
+    for between in between_words {
+      // This moves the 40th character through the word.
+      for lead in 1..=10 {
+        rows = stack("x".repeat(lead) + "{between}{word}".repeat(12))
+        expect rows.sum(row => row.split_text(word).list().size - 1) == 12
+      }
+    }
+  }
+}
+
+test "a line without spaces is still broken into rows" {
+  for part in whole_words + ["-", "@#$%", "no...", "a'", "1."] {
+    expect stack(part.repeat(200)).size > 2
+  }
+}
