@@ -55,7 +55,7 @@ pub fn set_in_type(text: Str) -> Writing {
 pub fn is_space(character: Str) -> Bool { character.chars.all(part => part.is_space()) }
 
 // Pasted text can hide a soft hyphen or the like in a word. If that took room, it would split it.
-fn is_invisible(character: Str) -> Bool { character.chars.all(unicode.is_default_ignorable) }
+pub fn is_invisible(character: Str) -> Bool { character.chars.all(unicode.is_default_ignorable) }
 
 fn is_lone_i(characters: [Str], at: Int) -> Bool {
   characters[at] == "I" and [at - 1, at + 1].all(beside => {

@@ -1,6 +1,6 @@
 // Breaks a line into rows as a letterer does: short at the top and bottom, and long in the middle.
 import unicode
-import ./pen { is_space, write_by_hand }
+import ./pen { is_invisible, is_space, write_by_hand }
 
 // A word is split only if it's longer than this, and no hyphen is ever added.
 const longest_word = 40
@@ -72,30 +72,71 @@ fn row_ends(count: Int, width: Int) -> List<F64> {
 }
 
 fn split_words(paragraph: Str) -> List<Word> {
-  var words = List<Text>(), run_length = 0, word_length = 0, previous: Str = ""
+  may_start_row = places_to_break(unicode.graphemes(paragraph).filter(it => not is_invisible(it)))
+  var words: List<Text> = [""], waiting = "", at = 0
   for character in unicode.graphemes(paragraph) {
-    if words.is_empty() or can_break(previous, character, run_length, word_length) {
-      words.push("")
-      run_length = 0
-      word_length = 0
-    }
-
-    words[words.size - 1].add(character)
-    run_length += 1
-    word_length = if is_space(character) { 0 } else { word_length + 1 }
-    previous = character
+    // An invisible character goes with the next one that shows.
+    waiting.add(character)
+    if is_invisible(character) { continue }
+    if may_start_row[at] { words.push("") }
+    words[words.size - 1].add(replace(edit waiting, ""))
+    at += 1
   }
 
+  words[words.size - 1].add(waiting)
   words.map(word => Word { size: word.size, width: write_by_hand(word).width })
 }
 
-// `run_length` counts from the last place to break, and `word_length` from that or the last space.
-fn can_break(before: Str, after: Str, run_length: Int, word_length: Int) -> Bool {
+// Whether a row may start at each of these characters.
+fn places_to_break(characters: [Str]) -> List<Bool> {
+  // A run starts at the last place to break. A stretch is one word, or all that's between two.
+  var places = List<Bool>(), run_start = 0, stretch_start = 0
+  for at in 0..characters.size {
+    if at > 0 and is_in_word(characters, at) != is_in_word(characters, at - 1) {
+      stretch_start = at
+    }
+
+    places.push(at > 0 and can_break(characters, at, at - run_start, at - stretch_start))
+    if places[at] { (run_start, stretch_start) = (at, at) }
+  }
+
+  places
+}
+
+fn can_break(characters: [Str], at: Int, run_length: Int, stretch_length: Int) -> Bool {
+  (before, after) = (characters[at - 1], characters[at])
   if is_space(after) or closing_marks.contains(after) { return false }
 
-  // Even a no-break space is a better place to break than the middle of a word.
-  if run_length >= longest_word and is_space(before) { return true }
+  // Even a no-break space or a dash is a better place to break than the middle of a word.
+  if run_length >= longest_word {
+    if is_space(before) { return true }
+    starts_word = stretch_length == 0 and is_in_word(characters, at)
+    if starts_word and not characters[at - longest_word..at].any(is_space) { return true }
+  }
 
-  // Chinese and Japanese have no spaces, and may break after any of their wide characters.
-  before == " " or unicode.display_width(before) == 2 or word_length >= longest_word
+  before == " " or needs_no_space(before) or stretch_length >= longest_word
+}
+
+// The marks inside "don't" and "1,000" are part of the word.
+fn is_in_word(characters: [Str], at: Int) -> Bool {
+  match characters[at] {
+    "'" | "’" => is_between(characters, at, unicode.is_word_char)
+    "." | "," | ":" => is_between(characters, at, unicode.is_digit)
+    else => characters[at].chars.any(it => unicode.is_letter(it) or unicode.is_digit(it))
+  }
+}
+
+fn is_between(characters: [Str], at: Int, is_kind: fn(Char) -> Bool) -> Bool {
+  0 < at < characters.size - 1
+    and characters[at - 1].chars.any(is_kind)
+    and characters[at + 1].chars.any(is_kind)
+}
+
+// Chinese and Japanese have no spaces, and may break after any of their wide characters. Korean and
+// full-width letters and digits are just as wide, but make up words.
+fn needs_no_space(character: Str) -> Bool {
+  unicode.display_width(character) == 2
+    and not character.chars.any(
+      it => unicode.is_digit(it) or unicode.script(it) is :hangul | :latin
+    )
 }
