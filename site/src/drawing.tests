@@ -1,6 +1,7 @@
 // These read the drawings back from the page.
 import codec
 import test_tabs { BoundingBox, BrowserTab, css, open_tab }
+import unicode
 import ./enclosing { encloses }
 import ./geometry { Point, Rect }
 import ./field_notes
@@ -243,4 +244,23 @@ fn stroke_width(tab: BrowserTab, target: Str) -> Int {
 fn brightness(color: Text?) -> Int {
   channels = codec.from_hex((color else "").trim_prefix("#")) else panic("it isn't a color")
   channels.sum(channel => Int(channel)) / channels.size
+}
+
+// Which way the browser runs each row of type. With `plaintext`, it goes by the row's first letter.
+fn row_directions(tab: BrowserTab) -> List<Text> {
+  List.filled_by(tab.count(css(".as-caption text")), at => {
+    row = css(".as-caption text:nth-of-type({at + 1})")
+    if (tab.attribute(row, "style") else "").contains("plaintext") {
+      first = tab.texts(row)[0].char_list().first_where(unicode.is_letter)
+      if first.map(unicode.script) is some(:hebrew | :arabic) { "rtl" } else { "ltr" }
+    } else {
+      tab.attribute(row, "direction") else "ltr"
+    }
+  })
+}
+
+test "a Hebrew word at the start of a row doesn't turn an English sentence round" {
+  tab = open_with_line("He told me שלום and then went home.")
+  expect tab.texts(css(".as-caption text"))[1] == "שלום and then"
+  expect row_directions(tab) == ["ltr", "ltr", "ltr"]
 }
