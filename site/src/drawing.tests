@@ -264,3 +264,30 @@ test "a Hebrew word at the start of a row doesn't turn an English sentence round
   expect tab.texts(css(".as-caption text"))[1] == "שלום and then"
   expect row_directions(tab) == ["ltr", "ltr", "ltr"]
 }
+
+test "every row runs the way that its sentence does, wherever a foreign word falls" {
+  set_time_limit(120s)
+  tab = open_tab("/")
+  for (native, foreign, direction) in [
+    ("word", "שלום", "ltr"), ("слово", "مرحبا", "ltr"), ("שלום", "OK", "rtl"),
+    ("مرحبا", "1234567?!", "rtl"),
+  ] {
+    for at in 1..6 {
+      tab.type("The line", "")
+      tab.paste("The line", "“2 " + "{native} ".repeat(at) + foreign + " {native}".repeat(5 - at))
+      directions = row_directions(tab)
+      expect directions.size > 1 and directions.all(it => it == direction)
+      frame = tab.bounding_box(css(".as-caption .outline"))
+      expect tab.bounding_boxes(css(".as-caption text")).all(row => is_within(row, frame))
+    }
+  }
+}
+
+test "each paragraph runs the way that it does in the field where she typed it" {
+  expect row_directions(open_with_line("Hello!\nשלום!\n\u{200f}OK!\n\u{200e}שלום!\n123"))
+    == ["ltr", "rtl", "rtl", "ltr", "ltr"]
+}
+
+test "Arabic figures are left to the browser to put in order, even with no letter beside them" {
+  expect open_with_line("٣ ٢ ١").texts(css(".as-caption text")) == ["٣ ٢ ١"]
+}
