@@ -76,7 +76,8 @@ view LetteredRow(row: Row, ink: Ink) {
       fill={ink.letters}
       stroke="none"
       style.white-space="pre"
-      style.unicode-bidi="plaintext"
+      direction={row.direction.name}
+      text-anchor={if row.direction == :rtl { "end" } else { "start" }}
     >
       {fit_for_xml(piece.text)}
     </text>

@@ -1,5 +1,6 @@
 // The letterer's words, stacked in rows and centered on the origin.
 import unicode
+import ./direction { Direction }
 import ./geometry { Point, Rect }
 import ./pen { Move, Typeset, Writing, can_write_by_hand, cap_height, set_in_type, write_by_hand }
 import ./stacking { stack }
@@ -18,6 +19,7 @@ pub type Row {
   pub readonly moves: List<Move>,
   pub readonly typeset: List<Typeset>,
   pub readonly box: Rect,
+  pub readonly direction: Direction,
   is_by_hand: Bool,
   corner: Point,
   slant: Slant,
@@ -63,15 +65,17 @@ pub fn letter(wording: Str, slant: Slant) -> List<Row> {
   texts = stack(wording)
   is_by_hand = can_write_by_hand(wording)
   top = -((texts.size - 1) * row_pitch + cap_height) / 2
-  var rows = List<Row>()
+  directions = wording.split_inclusive('\n').map(Direction.of_paragraph)
+  var rows = List<Row>(), paragraph = 0
   for at, text in texts {
-    rows.push(centered(text, is_by_hand, top + at * row_pitch, slant))
+    rows.push(centered(text, is_by_hand, top + at * row_pitch, slant, directions[paragraph]))
+    if text.ends_with("\n") { paragraph += 1 }
   }
 
   rows
 }
 
-fn centered(text: Str, is_by_hand: Bool, top: Int, slant: Slant) -> Row {
+fn centered(text: Str, is_by_hand: Bool, top: Int, slant: Slant, direction: Direction) -> Row {
   visible = unicode.trim(text)
   writing = if is_by_hand { write_by_hand(visible) } else { set_in_type(visible) }
   left = -writing.width / 2
@@ -85,7 +89,7 @@ fn centered(text: Str, is_by_hand: Bool, top: Int, slant: Slant) -> Row {
     .including(moves.map(move => move.to))
     .including(typeset.map(piece => piece.box.top_left()))
     .including(typeset.map(piece => piece.box.bottom_right()))
-  Row { text, moves, typeset, box, is_by_hand, corner: Point { x: left, y: top }, slant }
+  Row { text, moves, typeset, box, direction, is_by_hand, corner: Point { x: left, y: top }, slant }
 }
 
 test "rows are centered, one under another, and a space at the end takes no room" {

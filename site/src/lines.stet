@@ -28,7 +28,7 @@ view Line(at: Int, entry: Entry) {
       aria-current={at == desk.notebook.open}
       on.click={desk.turn_to(entry, at)}
     >
-      <span class="words">
+      <span class="words" dir="auto">
         if entry.cue.has_words() { {entry.cue.wording} } else { "(no words yet)" }
       </span>
       match entry.outcome() {

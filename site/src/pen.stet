@@ -1,6 +1,7 @@
 // Writes one row of text, from left to right.
 import unicode
 import ./alphabet { accent_drawing, barred_i, drawing }
+import ./direction { is_right_to_left }
 import ./geometry { Point, Rect }
 
 pub const cap_height = 100
@@ -21,6 +22,7 @@ pub data Writing { moves: List<Move> = [], typeset: List<Typeset> = [], width: I
 // A line that has letters outside the alphabet is all set in type, so that its words don't mix
 // two hands, and so that the browser can join them or run them from right to left.
 pub fn can_write_by_hand(text: Str) -> Bool {
+  if text.chars.any(is_right_to_left) { return false }
   for character in unicode.graphemes(text) {
     if character.char_list().any(unicode.is_letter) and glyph(character) is none { return false }
   }

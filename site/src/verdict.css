@@ -22,5 +22,12 @@ header {
   justify-content: space-between;
 }
 
-.note { font: 0.88rem / 1.4 var(--typewriter); white-space: pre-wrap; overflow-wrap: anywhere }
+.note {
+  font: 0.88rem / 1.4 var(--typewriter);
+  white-space: pre-wrap;
+  overflow-wrap: anywhere;
+  /* Her line may run from the right, though the rest of the note doesn't. */
+  unicode-bidi: plaintext;
+}
+
 .no-query, .afterward { color: var(--blue); font-size: 0.9rem; font-style: italic }
