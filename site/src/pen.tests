@@ -36,3 +36,7 @@ test "type shrinks under a tall pile of accents, but not under the two that real
   expect set_in_type("Vie\u{323}\u{302}t").typeset[0].font_size == 124
   expect set_in_type("Z" + "\u{301}".repeat(6)).typeset[0].font_size == 31
 }
+
+test "a pile of accents is just as tall with zero-width spaces in it" {
+  expect set_in_type("x" + "\u{308}\u{308}\u{200b}".repeat(3)).typeset[0].font_size == 31
+}
