@@ -40,3 +40,15 @@ test "type shrinks under a tall pile of accents, but not under the two that real
 test "a pile of accents is just as tall with zero-width spaces in it" {
   expect set_in_type("x" + "\u{308}\u{308}\u{200b}".repeat(3)).typeset[0].font_size == 31
 }
+
+test "no invisible character changes the size of type, in a word or in a pile of accents" {
+  for code in 0..0xe1000 {
+    hidden = Char.of(code) else continue
+    if not unicode.is_default_ignorable(hidden) { continue }
+    for part in ["я", "\u{308}"] {
+      plain = set_in_type("я" + part.repeat(6)).typeset[0]
+      laced = set_in_type("я" + "{hidden}{part}".repeat(6)).typeset[0]
+      expect (laced.font_size, laced.box) == (plain.font_size, plain.box)
+    }
+  }
+}
