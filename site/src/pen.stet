@@ -81,15 +81,28 @@ fn Writing.add_type(edit self, text: Str) {
   // Accents can be piled up without limit, so type that has a tall pile is set smaller.
   pile = tallest_pile(text)
   font_size = if pile <= 2 { type_size } else { max(type_size * 3 / (2 * pile), 1) }
-  width = max(unicode.display_width(text), 1) * max(font_size * 11 / 20, 1)
+  width = max(visible_columns(text), 1) * max(font_size * 11 / 20, 1)
   box = Rect { left: @width, top: -25, right: @width + width, bottom: cap_height + 30 }
   @typeset.push(Typeset { text, box, font_size })
   @width += width
 }
 
+// An invisible character takes no room, but one inside an emoji has to stay, to hold it together.
+fn visible_columns(text: Str) -> Int {
+  var columns = 0
+  for character in unicode.graphemes(text) {
+    (_, shown) = unicode.split_prefix_where(character, unicode.is_default_ignorable)
+    columns += unicode.display_width(shown)
+  }
+
+  columns
+}
+
+// The browser goes on piling accents across an invisible character.
 fn tallest_pile(text: Str) -> Int {
   var tallest = 0, pile = 0
   for character in text.chars {
+    if unicode.is_default_ignorable(character) { continue }
     pile = if unicode.mark_category(character) == :nonspacing_mark { pile + 1 } else { 0 }
     tallest = max(tallest, pile)
   }
