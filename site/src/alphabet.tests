@@ -15,7 +15,7 @@ const pictures_per_band = 7
 data Picture { label: Text, lines: List<Text> }
 
 // Points that are close together along the path of the pen.
-fn trace_path(path: Str) -> List<Point> {
+pub fn trace_path(path: Str) -> List<Point> {
   strokes = read_strokes(path)
   var points = List<Point>()
   for at, stroke in strokes {

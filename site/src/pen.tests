@@ -1,3 +1,5 @@
+import ./alphabet { trace_path }
+
 test "each letter is put to the right of the one before" {
   writing = write_by_hand("L T")
   expect path_data(writing.moves) == "M14,0 L12,100 L65,97 M130,1 L198,-2 M164,0 L162,98"
@@ -52,3 +54,15 @@ test "no invisible character changes the size of type, in a word or in a pile of
     }
   }
 }
+
+// Whether at least half of the accent's path is clear of its letter's ink, in the boldest pen.
+fn shows_accent(letter: Char, accent: Char) -> Bool {
+  moves = write_by_hand("{letter}{accent}").moves
+  count = (accent_drawing(accent) else panic("it's drawn")).words().list().size
+  body = trace_path(path_data(moves[..moves.size - count]))
+  mark = trace_path(path_data(moves[moves.size - count..]))
+  clear = mark.count(point => body.all(it => F64(it.x - point.x).hypot(F64(it.y - point.y)) > 9.5))
+  2 * clear >= mark.size
+}
+
+test "the cedilla of a Latvian ģ can be seen" { expect shows_accent('g', '\u{327}') }
