@@ -1,4 +1,5 @@
 import ./alphabet { trace_path }
+import ./proofreader { drawn_accents, drawn_characters }
 
 test "each letter is put to the right of the one before" {
   writing = write_by_hand("L T")
@@ -66,3 +67,13 @@ fn shows_accent(letter: Char, accent: Char) -> Bool {
 }
 
 test "the cedilla of a Latvian ģ can be seen" { expect shows_accent('g', '\u{327}') }
+
+test "every accent can be seen, on every letter" {
+  set_time_limit(120s)
+  for letter in drawn_characters.filter(unicode.is_letter) {
+    expect drawn_accents
+        .filter(accent => not shows_accent(letter, accent))
+        .map(accent => "{letter}{accent}")
+      == []
+  }
+}
