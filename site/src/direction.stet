@@ -12,7 +12,9 @@ pub fn Direction.of_paragraph(paragraph: Str) -> Direction {
   for character in paragraph.chars {
     if character == left_to_right_mark { return :ltr }
     if right_to_left_marks.chars.any(mark => mark == character) { return :rtl }
-    if unicode.is_letter(character) { return if is_right_to_left(character) { :rtl } else { :ltr } }
+    if unicode.is_letter(character) {
+      return if is_right_to_left(character) { :rtl } else { :ltr }
+    }
   }
 
   :ltr
@@ -20,5 +22,6 @@ pub fn Direction.of_paragraph(paragraph: Str) -> Direction {
 
 // Unicode sets these blocks aside for Hebrew, Arabic and the other scripts that run from the right.
 pub fn is_right_to_left(character: Char) -> Bool {
-  character is '\u{590}'..='\u{8ff}' | '\u{fb1d}'..='\u{fdff}' | '\u{fe70}'..='\u{fefe}' | '\u{10800}'..='\u{10fff}' | '\u{1e800}'..='\u{1efff}'
+  character is '\u{590}'..='\u{8ff}' | '\u{fb1d}'..='\u{fdff}' | '\u{fe70}'..='\u{fefe}'
+    | '\u{10800}'..='\u{10fff}' | '\u{1e800}'..='\u{1efff}'
 }
