@@ -111,6 +111,9 @@ pub table drawing(letter: Char) -> Str? {
 // By the custom of the trade, I has crossbars when it stands alone as a word.
 pub const barred_i = "M1,1 L39,0 M20,1 L18,99 M0,100 L38,99"
 
+// A tail would hide a cedilla, so it's turned over and put above, as in a Latvian ģ.
+pub const turned_cedilla = "M8,-16 Q-6,-6 -2,9"
+
 // An accent is centered on x = 0, and drawn at the height for a small letter.
 pub table accent_drawing(accent: Char) -> Str? {
   '\u{300}' => "M-9,-6 L6,9"

@@ -62,6 +62,7 @@ fn pictures() -> List<Picture> {
     + drawn_accents.map(
       it => picture("accent of e{it}", accent_drawing(it) else panic("it's drawn"), left: 28)
     )
+    + [picture("accent of ģ", turned_cedilla, left: 28)]
 }
 
 fn proof_sheet() -> Text {

@@ -1,6 +1,6 @@
 // Writes one row of text, from left to right.
 import unicode
-import ./alphabet { accent_drawing, barred_i, drawing }
+import ./alphabet { accent_drawing, barred_i, drawing, turned_cedilla }
 import ./direction { is_right_to_left }
 import ./geometry { Point, Rect }
 
@@ -124,7 +124,8 @@ fn accented(letter: Char, accent: Char) -> List<Move>? {
   var moves = parse_path(try drawing(if replaces_dot { 'ı' } else { letter }))
   middle = right_edge(moves) / 2
   is_tall = moves.any(move => move.to.y < 10)
-  for move in parse_path(try accent_drawing(accent)) {
+  is_turned = accent == cedilla and letter is 'g' | 'j'
+  for move in parse_path(if is_turned { turned_cedilla } else { try accent_drawing(accent) }) {
     lift = if is_tall and move.to.y < cap_height { accent_lift } else { 0 }
     moves.push(Move { ..move, to: Point { x: move.to.x + middle, y: move.to.y - lift } })
   }

@@ -1,7 +1,7 @@
 // A proofreader for the tests. It reads ink back into text by the shapes of the strokes and the
 // gaps between them. It knows the alphabet, but shares no code with the pen.
 import unicode
-import ./alphabet { accent_drawing, barred_i, drawing }
+import ./alphabet { accent_drawing, barred_i, drawing, turned_cedilla }
 import ./geometry { Point }
 
 pub data InkedRow { path: Text, pieces: List<Mark> }
@@ -23,7 +23,10 @@ pub const drawn_accents = candidates.filter(character => accent_drawing(characte
 const forms = all_forms().sorted_by(form => -form.strokes.size)
 
 fn all_forms() -> List<Form> {
-  var found: List<Form> = [Form { text: "I", strokes: read_strokes(barred_i) }]
+  var found: List<Form> = [
+    Form { text: "I", strokes: read_strokes(barred_i) },
+    Form { text: "\u{327}", strokes: read_strokes(turned_cedilla), is_accent: true },
+  ]
   for character in candidates {
     text = "{character}"
     if drawing(character) is some(path) { found.push(Form { text, strokes: read_strokes(path) }) }

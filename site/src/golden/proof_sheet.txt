@@ -163,14 +163,14 @@
 ·               · █   █   █     · ▄▄█▄▄▄        ·               ·               ·               ·
 
 
-  accent of ē     accent of ë     accent of e̊     accent of ě     accent of ȩ
-                                    ▄▄▄▄
-   ▄▄▄▄▄            ▄  ▄            █▄▄█           ▀█▄█▀
+  accent of ē     accent of ë     accent of e̊     accent of ě     accent of ȩ     accent of ģ
+                                    ▄▄▄▄                                             ▄█
+   ▄▄▄▄▄            ▄  ▄            █▄▄█           ▀█▄█▀                             █
                                      ▀
 
 
 
 
-·               ·               ·               ·               ·    ▄▄
+·               ·               ·               ·               ·    ▄▄         ·
                                                                       █
                                                                     ▀▀▀
