@@ -118,3 +118,10 @@ test "clicking and typing at random never breaks the page" {
   set_time_limit(120s)
   open_tab("/").run_random_steps(60)
 }
+
+test "a line with nothing to see in it is blank too" {
+  tab = open_tab("/")
+  tab.type("The line", "")
+  tab.paste("The line", "\u{200b} \u{200e}\u{ad}")
+  expect tab.attribute(css(".as-burst"), "aria-label") == "Burst: Your words go here."
+}
