@@ -9,7 +9,9 @@ pub data Cue is Json {
   location: Text = "",
 }
 
-pub fn Cue.has_words(self) -> Bool { not unicode.trim(@wording).is_empty() }
+pub fn Cue.has_words(self) -> Bool {
+  @wording.chars.any(it => not it.is_space() and not unicode.is_default_ignorable(it))
+}
 
 pub fn Cue.speaker_name(self) -> Text {
   if @speaker.is_blank() { "the speaker" } else { @speaker.trim() }
