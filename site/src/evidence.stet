@@ -31,7 +31,14 @@ pub fn Answer.allows(self, scene: Scene) -> Bool {
 }
 
 // Whether the writer could have meant this scene.
-pub fn fits(scene: Scene, answers: [Answer]) -> Bool { answers.all(answer => answer.allows(scene)) }
+pub fn fits(scene: Scene, answers: [Answer]) -> Bool {
+  // Most claims about the key rest on this: only a fact that she gave can rule a scene out.
+  claim result == every fact: Fact {
+    if answers.has(:known(fact)) { scene.has(fact) }
+  }
+
+  answers.all(answer => answer.allows(scene))
+}
 
 pub fn is_possible(treatment: Treatment, answers: [Answer]) -> Bool {
   all_scenes.any(scene => treatment_for(scene) == treatment and fits(scene, answers))

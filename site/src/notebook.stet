@@ -22,6 +22,12 @@ pub fn Entry.outcome(self) -> Outcome {
     }
   }
 
+  // Once the questions are over there's a name or a note, and no note if a name would do.
+  claim if Key.afresh(@answers) returns key {
+    (result is :unfinished) == (next_question(key.answers) is not none)
+      and if result is :queried(_) { possible(key.answers).size != 1 }
+  }
+
   claim if result is :queried(note) and @cue.has_words() { note.contains("“{@cue.wording}”") }
 
   answers = @key().answers
@@ -104,6 +110,9 @@ pub fn Notebook.remove(edit self, seen: Entry, seen_at: Int) -> Int? {
 
 pub fn Notebook.put_back(edit self, entry: Entry, position: Int) {
   claim @entries[@open] == old @entries[@open]
+  spec before = old @entries
+  spec gap = max(0, min(position, before.size))
+  claim @entries == before[..gap] + [entry] + before[gap..]
 
   at = position.clamp(0, @entries.size)
   @entries.insert(at, entry)

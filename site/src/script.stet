@@ -52,7 +52,11 @@ pub fn Scene.answer_to(self, question: Question) -> Fact {
   }
 }
 
-pub fn Scene.has(self, fact: Fact) -> Bool { @answer_to(fact.question) == fact }
+pub fn Scene.has(self, fact: Fact) -> Bool {
+  claim result == [@voice, @place, @route, @delivery, @audience].has(fact)
+
+  @answer_to(fact.question) == fact
+}
 
 // The same scene, with one fact put in the place of its rival.
 pub fn Scene.but(self, fact: Fact) -> Scene {
