@@ -20,6 +20,23 @@ stet test           # runs the tests, some of which need Chromium
 stet release        # writes the site to site/dist
 ```
 
+## Questions for the owner
+
+1. **Should the writer be asked where a shouter or a singer is?** Please settle this before a
+   release. If the script doesn't say, the page names a burst or a song and says "No need to ask".
+   But it draws and saves a tail to a speaker in the panel, which is a guess. Asking would make the
+   off-panel forms two more treatments.
+2. **Should a shout or a whisper look different through a wall or a radio?** Today the key doesn't
+   ask, so "radio, shouting" is lettered like any other radio line.
+3. **Should a changed answer keep later ones that will be asked for again?** Answer "Thought", "In
+   the panel" and "Nobody hears it", then change the first to "The script doesn't say", and the last
+   has to be given again. Keeping it would mean holding answers that the key doesn't show.
+4. **Should a notebook that can't be read be reported?** Today the page starts again with the sample
+   line, and keeps the old text aside in storage. Only another version, or an edit by hand, could
+   cause that.
+5. **Does it need to letter Thai, Lao or Khmer?** The page can't tell where their words end, so it
+   takes a phrase for one word, and may cut it anywhere after 40 letters.
+
 ## Its rules
 
 A proof here says what's true whenever the code returns an answer. That it does return, and that the
@@ -56,6 +73,8 @@ same answers give the same key however they were reached.
   reads ink back into text by its shapes and gaps. It reads every pair of the alphabet's characters,
   every accent on A to Z and a to z, and generated lines. It also reads each treatment on the plate,
   in the closer look and in a saved file.
+- It's only tested that a word of up to 40 letters stays on one row, that each row runs the way its
+  paragraph does, and that no letter hides its accent.
 - That a drawing looks like its character was checked by eye, on a
   [proof sheet](site/src/golden/proof_sheet.txt) that a test holds the alphabet to.
 
@@ -64,7 +83,15 @@ knows where the ink is. It's proved that all of a row's pen points are in that r
 point of the box and of a margin round it is inside the outline, and that the pens are too thin to
 cross the margin. The outline grows until it passes a proved check, and that it ever does is only
 tested. Emoji and other writing systems are set in the browser's type, scaled to a box. That box is
-proved to be inside, but that the browser keeps to it is only tested.
+proved to be inside, but that the browser keeps to it is only tested. Type shrinks under a tall pile
+of accents. No test sees that ink, which was measured by hand with the DejaVu and Liberation fonts.
+
+**Working on one line never overwrites another.** It's proved that a change or a removal touches
+only a line that's the same as the one you saw, even if another tab has changed the notebook since.
+If that tab changed the very same line, both versions are kept. It's proved that putting a line back
+adds just that line, and only tested that it returns to its old place. The browser's storage has no
+lock, so if two tabs save within a few milliseconds, one change can still be lost. That the notebook
+outlasts a crash of the browser was checked by hand.
 
 **A saved file can be opened.** The file goes through a filter, which is proved to leave no
 character that XML forbids, and to change no other. That the whole file is well formed is only
@@ -77,7 +104,11 @@ tested, with a small, strict reader of the tests' own.
 - A wall or a radio decides the treatment, however loud the voice is.
 - A burst or a song is one treatment wherever the speaker is. Only its tail moves, so the writer
   isn't asked about that.
-- A word of over 40 characters runs on to the next row, and a blank line shows stand-in words.
+- A word of over 40 letters runs on to the next row. Words that are strung together by dashes or
+  dots break at the first one that starts after 40 characters. Chinese and Japanese break between
+  characters.
+- A line with nothing to see in it is blank, and shows stand-in words.
+- Each paragraph runs the way that its first letter does, as in the field where it's typed.
 - The pen draws every kind of space alike. Spaces at a row's ends take no room, and nor does an
   invisible character such as a soft hyphen.
 - In a balloon and its file, a vertical tab or a form feed is a space, and any other character that
@@ -89,8 +120,8 @@ tested, with a small, strict reader of the tests' own.
 | For | Files |
 |-|-|
 | The key | script, house_style (the table that all else follows), evidence, key, seating |
-| The note and the notebook | cue, circumstances, query, notebook |
-| Lettering | alphabet, pen, stacking, lettering, svg_text |
+| The note and the notebook | cue, circumstances, query, notebook, gaps |
+| Lettering | alphabet, pen, stacking, direction, lettering, svg_text |
 | Balloons | geometry, edges, tails, panel, enclosing, balloon |
 | Each treatment's look and description | specimen, ink, field_notes |
 | State and actions | desk, keyboard, saving |
