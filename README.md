@@ -20,23 +20,6 @@ stet test           # runs the tests, some of which need Chromium
 stet release        # writes the site to site/dist
 ```
 
-## Questions for the owner
-
-1. **Should the writer be asked where a shouter or a singer is?** Please settle this before a
-   release. If the script doesn't say, the page names a burst or a song and says "No need to ask".
-   But it draws and saves a tail to a speaker in the panel, which is a guess. Asking would make the
-   off-panel forms two more treatments.
-2. **Should a shout or a whisper look different through a wall or a radio?** Today the key doesn't
-   ask, so "radio, shouting" is lettered like any other radio line.
-3. **Should a changed answer keep later ones that will be asked for again?** Answer "Thought", "In
-   the panel" and "Nobody hears it", then change the first to "The script doesn't say", and the last
-   has to be given again. Keeping it would mean holding answers that the key doesn't show.
-4. **Should a notebook that can't be read be reported?** Today the page starts again with the sample
-   line, and keeps the old text aside in storage. Only another version, or an edit by hand, could
-   cause that.
-5. **Does it need to letter Thai, Lao or Khmer?** The page can't tell where their words end, so it
-   takes a phrase for one word, and may cut it anywhere after 40 letters.
-
 ## Its rules
 
 A proof here says what's true whenever the code returns an answer. That it does return, and that the
@@ -101,12 +84,17 @@ tested, with a small, strict reader of the tests' own.
 
 - An answer about speech doesn't imply that the line is spoken. If the script doesn't say, the key
   asks "Supposing it's spoken aloud…", and keeps the thoughts and the caption.
-- A wall or a radio decides the treatment, however loud the voice is.
+- A wall or a radio decides the treatment, however loud the voice is. So "radio, shouting" is
+  lettered like any other radio line.
+- A changed answer forgets all that came after the first new question, even an answer that will be
+  asked for again. Keeping it would mean holding answers that the key doesn't show.
 - A burst or a song is one treatment wherever the speaker is. Only its tail moves, so the writer
   isn't asked about that.
 - A word of over 40 letters runs on to the next row. Words that are strung together by dashes or
   dots break at the first one that starts after 40 characters. Chinese and Japanese break between
   characters.
+- Thai, Lao and Khmer aren't supported. The page can't tell where their words end, so it takes a
+  phrase for one word, and may cut it anywhere after 40 letters.
 - A line with nothing to see in it is blank, and shows stand-in words.
 - Each paragraph runs the way that its first letter does, as in the field where it's typed.
 - The pen draws every kind of space alike. Spaces at a row's ends take no room, and nor does an
