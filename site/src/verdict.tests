@@ -89,3 +89,19 @@ test "each treatment is named at the end of its own way through the key" {
     tab.click("Start again")
   }
 }
+
+test "the writer is asked where a shouter or a singer is" {
+  (delivery, in_panel, off_panel) =
+    each(("Shouted", "Burst", "Off-panel burst"), ("Sung", "Song balloon", "Off-panel song"))
+  tab = open_tab("/")
+  tab.type("The line", "Get away from the door!")
+  for label in ["Spoken aloud", unknown, "Through the open air", delivery] { tab.click(label) }
+  expect tab.count(css(".no-query")) == 0
+  expect tab.texts(css(".standing .name")) == [in_panel, off_panel]
+  tab.click("Copy note")
+  expect (tab.copied() else "").lines()[3..]
+    == ["Before I choose a balloon for this:", "Is Mara in the panel or out of it?"]
+  tab.click("Change place: {unknown}")
+  tab.click("In the panel")
+  expect tab.texts(css(".verdict h2")) == [in_panel] and tab.count(css(".asking, .note")) == 0
+}
