@@ -54,7 +54,7 @@ test "an unknown that couldn't change the balloon isn't asked" {
   expect draft_note(mara, [:known(:spoken), :unknown(:place), :known(:radio)]) is none
 }
 
-fn endings(answers: [Answer]) -> List<List<Answer>> {
+pub fn endings(answers: [Answer]) -> List<List<Answer>> {
   question = next_question(answers) else return [answers]
   choices(question).flat_map(choice => endings(answers + [choice]))
 }

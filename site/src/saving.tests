@@ -1,6 +1,10 @@
 // These open the saved file with a strict XML reader.
-import test_tabs { becomes_true, css, open_tab }
+import json
+import test_tabs { BrowserTab, becomes_true, css, open_tab }
+import ./evidence { possible }
+import ./notebook { Entry, Notebook }
 import ./proofreader { InkedRow, as_seen, proofread, read_type }
+import ./query { endings }
 import ./specimen { slant_of }
 import ./svg_reader { read_svg }
 
@@ -47,21 +51,46 @@ test "a saved file can be opened, whatever was pasted into the line" {
     == ["first second", as_seen("первый второй")]
 }
 
+fn save(tab: BrowserTab) -> Text {
+  count = tab.downloads().size
+  tab.click("Save the balloon as SVG")
+
+  // After ten downloads in quick succession, the next is held back for a moment.
+  expect becomes_true(2s, () => tab.downloads().size == count + 1)
+  tab.downloads()[count].text()
+}
+
 test "each treatment's file has its own outline, and all of the wording" {
   set_time_limit(120s)
   wording = "No--wait, Zoë: 69 < 96 ♪ @ last!\nOne\ntwo\nthree\nfour\nfive\nGO."
   tab = open_tab("/")
   tab.type("The line", "")
   tab.paste("The line", wording)
-  for at, treatment in Treatment.all {
+  for treatment in Treatment.all {
     tab.click("Look closer: {treatment.title}")
-    tab.click("Save the balloon as SVG")
-
-    // After ten downloads in quick succession, the next is held back for a moment.
-    expect becomes_true(2s, () => tab.downloads().size == at + 1)
-    svg = tab.downloads()[at].text()
+    svg = save(tab)
     expect read_back(svg, treatment) == as_seen(wording)
     expect svg.contains(tab.attribute(css("dialog .outline"), "points") else "no outline")
     tab.click("Close")
+  }
+}
+
+// A file is a copy of what's on the plate, so this covers the drawing too.
+test "a treatment's file is the same with no answers as with any that name it" {
+  set_time_limit(120s)
+  tab = open_tab("/")
+  tab.store(:unsent, "notebook", json.encode(Notebook(Entry {})))
+  files = Treatment.all.map(treatment => {
+    tab.click("Look closer: {treatment.title}")
+    svg = save(tab)
+    tab.click("Close")
+    svg
+  })
+
+  for answers in endings([]) {
+    [named] = possible(answers) else continue
+    tab.store(:unsent, "notebook", json.encode(Notebook(Entry { answers })))
+    expect tab.texts(css(".verdict h2")) == [named.title]
+    expect save(tab) == files[Int(named)]
   }
 }

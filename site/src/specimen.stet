@@ -1,7 +1,8 @@
 // How each treatment is drawn.
 import ./balloon { Shape }
-import ./house_style { Treatment }
+import ./house_style { Treatment, treatment_for }
 import ./lettering { Slant }
+import ./script { Scene }
 
 // A burst or a song is the same treatment wherever the speaker is, but its tail follows the voice.
 pub table shape_of(treatment: Treatment, is_off_panel: Bool) -> Shape {
@@ -18,6 +19,19 @@ pub table shape_of(treatment: Treatment, is_off_panel: Bool) -> Shape {
   :telepathy          | _     => Shape { edge: :smooth, tail: :absent }
   :inner_voice        | _     => Shape { edge: :torn, tail: :absent, air: 60 }
   :caption            | _     => Shape { edge: :ruled, tail: :absent, air: 60 }
+}
+
+// A tail never puts the speaker in the wrong place, whether or not the script says where that is.
+claim every meant: Scene {
+  every is_said: Bool {
+    match shape_of(treatment_for(meant), is_said and meant.has(:off_panel)).tail {
+      :pointed | :bubbles => meant.has(:in_panel)
+      :to_border => meant.has(:off_panel)
+      :squink => meant.has(:wall)
+      :lightning => meant.has(:radio)
+      :absent => true
+    }
+  }
 }
 
 pub table slant_of(treatment: Treatment) -> Slant {
