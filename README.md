@@ -4,7 +4,7 @@ A field guide for comic letterers. It finds the right balloon for a line of scri
 query to the writer if the script leaves that open. It runs in the browser, with no server. It's
 written in Stet, whose pages are experimental, and has only been tried in Chromium.
 
-1. Type the line. It's lettered in all twelve treatments of the house style. The speaker, the
+1. Type the line. It's lettered in all fourteen treatments of the house style. The speaker, the
    direction and where it comes are optional, and only go into the note.
 2. Answer up to five questions, by clicking or by typing an answer's letter. Specimens drop away as
    they're ruled out. Click one for a closer look, or click an earlier answer to change it.
@@ -45,6 +45,11 @@ same answers give the same key however they were reached.
 - Putting that into sentences is only tested. On every way through the key, and for everything that
   the writer could mean, a test replies from the note's words alone. The reply has to settle the
   choice, and to fail to with any one answer left out. The key's own "Supposing…" is only tested too.
+
+**No tail is a guess.** It's proved that the house style's tail for what the writer meant points
+into the panel only if the speaker is in it, and runs to the border only if the speaker isn't.
+Drawing that tail is only tested. So is the rule that the same words in the same treatment are drawn
+and saved the same way, whichever answers led there.
 
 **Your wording is never altered.**
 
@@ -88,8 +93,8 @@ tested, with a small, strict reader of the tests' own.
   lettered like any other radio line.
 - A changed answer forgets all that came after the first new question, even an answer that will be
   asked for again. Keeping it would mean holding answers that the key doesn't show.
-- A burst or a song is one treatment wherever the speaker is. Only its tail moves, so the writer
-  isn't asked about that.
+- A shout or a song from out of the panel has a treatment of its own, so the writer is asked where
+  the speaker is.
 - A word of over 40 letters runs on to the next row. Words that are strung together by dashes or
   dots break at the first one that starts after 40 characters. Chinese and Japanese break between
   characters.

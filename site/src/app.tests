@@ -5,7 +5,7 @@ with test_tabs
 test "her words appear in every treatment" {
   tab = open_tab("/")
   tab.type("The line", "Get  down!")
-  expect tab.count(css(".standing")) == 12
+  expect tab.count(css(".standing")) == 14
   expect tab.attribute(css(".as-burst"), "aria-label") == "Burst: Get  down!"
 }
 
@@ -17,7 +17,7 @@ test "a thought cloud has its thinker, and a distant voice has nobody" {
 
 test "each answer says what it would leave, and then leaves that" {
   tab = open_tab("/")
-  expect tab.texts(css(".outcome")) == ["8 left", "3 left", "Caption", "12 left"]
+  expect tab.texts(css(".outcome")) == ["10 left", "3 left", "Caption", "14 left"]
   tab.click("Thought")
   expect tab.count(css(".standing")) == 3
   expect tab.is_focused(css("h2", text: "Is the speaker in the panel?"))
@@ -26,7 +26,7 @@ test "each answer says what it would leave, and then leaves that" {
 test "the key carries on past an unknown, and says what it's supposing" {
   tab = open_tab("/")
   tab.click("The script doesn’t say")
-  expect tab.count(css(".standing")) == 12
+  expect tab.count(css(".standing")) == 14
   tab.click("In the panel")
   expect tab.texts(css(".supposing")) == ["Supposing it’s spoken aloud…"]
 }
@@ -66,7 +66,7 @@ test "specimens drop away until one is named, and the plate says what took them"
   tab.click("Thought")
   tab.click("Out of the panel")
   expect tab.texts(css(".standing .name")) == ["Telepathic balloon", "Inner-voice box"]
-  expect tab.texts(css(".tally")) == ["2 of 12 still possible"]
+  expect tab.texts(css(".tally")) == ["2 of 14 still possible"]
   tab.click("Nobody hears it")
   expect tab.texts(css(".tally")) == ["Identified: Inner-voice box"]
   expect tab.texts(css(".ruled-out li"))[1..] == [
@@ -81,7 +81,7 @@ test "a specimen can be looked at closely, which answers nothing" {
   expect tab.has_text(css("dialog"), "a lightning bolt for a tail")
   expect tab.count(css("dialog .as-radio")) == 1
   tab.press("escape")
-  expect tab.count(css("dialog")) == 0 and tab.count(css(".standing")) == 12
+  expect tab.count(css("dialog")) == 0 and tab.count(css(".standing")) == 14
 }
 
 test "pointing at an answer fades just what it would rule out" {

@@ -15,11 +15,7 @@ pub view CloserLook(treatment: Treatment, on.close) {
           <Icon name={icons.x}/>
         </button>
       </header>
-      <Specimen
-        treatment={treatment}
-        rows={desk.rows_for(treatment)}
-        is_off_panel={desk.is_off_panel}
-      />
+      <Specimen treatment={treatment} rows={desk.rows_for(treatment)}/>
       <Account treatment={treatment}/>
     </div>
   </dialog.Dialog>

@@ -41,7 +41,6 @@ var gaps = Gaps()
 pub live remaining = possible(@key.answers)
 pub live would_remain = if @considered is some(answer) { left_by(answer) } else { @remaining }
 pub live asking = if @reopened is none { next_question(@key.answers) } else { @reopened }
-pub live is_off_panel = @key.answers.has(:known(:off_panel))
 
 live shown_wording: Text = if @cue.has_words() { @cue.wording } else { "Your words go here." }
 live upright_rows = letter(@shown_wording, :upright)

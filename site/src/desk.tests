@@ -56,7 +56,7 @@ test "after a changed answer, the whole page is as it would be after a fresh sta
 test "changing each answer to an unknown takes no specimen off the plate" {
   tab = open_tab("/")
   for key in "a b a b".words() { tab.press(key) }
-  for (question, count) in [("delivery", 4), ("place", 6), ("route", 8), ("voice", 12)] {
+  for (question, count) in [("delivery", 4), ("place", 8), ("route", 10), ("voice", 14)] {
     before = tab.texts(css(".standing .name"))
     tab.click(css("[aria-label^='Change {question}']"))
     tab.click("The script doesn’t say")
@@ -133,4 +133,20 @@ test "a notebook that an earlier version saved is carried over" {
   tab.press_in("The line", "s")
   tab.reload()
   expect tab.texts(css(".words, .result")) == ["One", "Caption", "Twos", "Unfinished"]
+}
+
+test "songs that were saved when there were twelve treatments show what they now lead to" {
+  tab = open_tab("/")
+  tab.store(
+    :unsent,
+    "notebook",
+    `{"entries":[`
+      + `{"cue":{"wording":"La"},"answers":[{"known":"spoken"},{"known":"off_panel"},{"known":"air"},{"known":"sung"}]},`
+      + `{"cue":{"wording":"Fa"},"answers":[{"known":"spoken"},{"unknown":"place"},{"known":"air"},{"known":"sung"}]}`
+      + `],"open":1}`,
+  )
+  tab.reload()
+  expect tab.texts(css(".words, .result")) == ["La", "Off-panel song", "Fa", "Ask the writer"]
+  expect tab.texts(css(".standing .name")) == ["Song balloon", "Off-panel song"]
+  expect tab.count(css(".given")) == 4
 }

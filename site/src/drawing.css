@@ -13,7 +13,7 @@
   print-color-adjust: exact;
 }
 
-.as-burst, .as-song { --wash: #f3d5bf }
+.as-burst, .as-off_panel_burst, .as-song, .as-off_panel_song { --wash: #f3d5bf }
 .as-muffled, .as-radio { --wash: #d3e1dd }
 .as-cloud, .as-telepathy, .as-inner_voice { --wash: #e3dae3 }
 .as-caption { --wash: #ecdcba }

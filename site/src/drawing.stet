@@ -10,8 +10,8 @@ import ./scenery { Scenery }
 import ./specimen { shape_of, slant_of }
 import ./svg_text { fit_for_xml }
 
-pub view Specimen(treatment: Treatment, rows: [Row], is_off_panel: Bool) {
-  live balloon = Balloon.around(rows, shape_of(treatment, is_off_panel))
+pub view Specimen(treatment: Treatment, rows: [Row]) {
+  live balloon = Balloon.around(rows, shape_of(treatment))
   live border = @balloon.panel.border
   live ink = ink_of(treatment)
   live dash = @balloon.panel.scaled(10)
@@ -27,7 +27,7 @@ pub view Specimen(treatment: Treatment, rows: [Row], is_off_panel: Bool) {
     aria-label="{treatment.title}: {rows.map(row => row.text).join("")}"
   >
     <g class="backdrop" transform={@balloon.panel.sheet_at(@border.top_left())}>
-      <Scenery treatment={treatment} is_off_panel={is_off_panel}/>
+      <Scenery treatment={treatment}/>
     </g>
     <g class="body" fill={@ink.fill} stroke-width={@ink.outline_width + @balloon.extra_weight}>
       if treatment == :telepathy {
@@ -50,7 +50,7 @@ pub view Specimen(treatment: Treatment, rows: [Row], is_off_panel: Bool) {
     <g
       class="lettering"
       font-family="sans-serif"
-      font-weight={if treatment == :burst { "bold" } else { "normal" }}
+      font-weight={if treatment is :burst | :off_panel_burst { "bold" } else { "normal" }}
       font-style={if slant_of(treatment) == :italic { "italic" } else { "normal" }}
     >
       for at, row in @balloon.rows key at { <LetteredRow row={row} ink={@ink}/> }

@@ -85,20 +85,47 @@ test "dashes, tails and bubbles are where the field marks say" {
   expect tab.count(css(".bubble")) == 3 and tab.count(css(".as-cloud .bubble")) == 3
 }
 
-test "a shout's tail swings to the border once the speaker is out of the panel" {
+fn reaches_border(tab: BrowserTab, treatment: Treatment) -> Bool {
+  view_box = tab.attribute(css(".as-{treatment.name}"), "viewBox") else ""
+  [left, _, width, _] =
+    view_box.words().list().filter_map(word => word.to_int()) else panic("it has no panel")
+  outline(tab, treatment).any(point => point.x == left + width)
+}
+
+test "just the off-panel tails run to the border, wherever she says that the speaker is" {
   tab = open_tab("/")
   tab.click("Spoken aloud")
-  expect (outline(tab, :burst).max_by(point => point.y)?.x else 0) < 0
-  tab.click("Out of the panel")
-  expect outline(tab, :burst).max_by(point => point.y)?.x
-    == outline(tab, :burst).map(point => point.x).max()
+  tab.click(each("In the panel", "Out of the panel", "The script doesn’t say"))
+  expect Treatment.all.filter(treatment => reaches_border(tab, treatment))
+    == [:off_panel, :off_panel_burst, :off_panel_song]
+
+  // The speaker stands on the left.
+  for treatment in [Treatment.burst, Treatment.song] {
+    expect (outline(tab, treatment).max_by(point => point.y)?.x else 0) < 0
+  }
+}
+
+test "an off-panel burst or song has the edge, pens and ornaments of one in the panel" {
+  (inside, outside) =
+    each((Treatment.burst, Treatment.off_panel_burst), (Treatment.song, Treatment.off_panel_song))
+  tab = open_with_line("Hey!")
+  expect outline(tab, outside).filter(point => point.y < 0)
+    == outline(tab, inside).filter(point => point.y < 0)
+  expect tab.count(css(".as-{outside.name} .body *")) == tab.count(css(".as-{inside.name} .body *"))
+  for (part, name) in [
+    (".hand", "d"), (".hand", "stroke-width"), (".body", "stroke-width"),
+    (".lettering", "font-weight"),
+  ] {
+    drawn = tab.attribute(css(".as-{inside.name} {part}"), name) else panic("it isn't drawn")
+    expect tab.attribute(css(".as-{outside.name} {part}"), name) == drawn
+  }
 }
 
 test "words outside the alphabet are set in type, which the browser keeps inside the outline" {
   tab = open_tab("/")
   wording = each("ЩЩЩЩЩЩЩЩЩЩЩЩ", "مرحبا", "👩‍🚀")
   tab.type("The line", wording)
-  expect tab.texts(css(".specimen text")) == List<Text>.filled(12, wording)
+  expect tab.texts(css(".specimen text")) == List<Text>.filled(14, wording)
   words = tab.bounding_box(css(".as-caption text"))
   box = tab.bounding_box(css(".as-caption .outline"))
   expect box.x < words.x and words.x + words.width < box.x + box.width

@@ -7,7 +7,9 @@ pub table Treatment | title: Str {
   whisper           | "Whisper"
   distant           | "Distant voice"
   burst             | "Burst"
+  off_panel_burst   | "Off-panel burst"
   song              | "Song balloon"
+  off_panel_song    | "Off-panel song"
   muffled           | "Muffled balloon"
   radio             | "Radio balloon"
   cloud             | "Thought cloud"
@@ -27,8 +29,10 @@ table choose(voice: Fact, place: Fact, route: Fact, delivery: Fact, audience: Fa
   :thought  | _         | _      | _        | _     => :inner_voice
   _         | _         | :radio | _        | _     => :radio
   _         | _         | :wall  | _        | _     => :muffled
-  _         | _         | _      | :shouted | _     => :burst
-  _         | _         | _      | :sung    | _     => :song
+  _         | :in_panel | _      | :shouted | _     => :burst
+  _         | _         | _      | :shouted | _     => :off_panel_burst
+  _         | :in_panel | _      | :sung    | _     => :song
+  _         | _         | _      | :sung    | _     => :off_panel_song
   _         | :in_panel | _      | :faint   | _     => :whisper
   _         | _         | _      | :faint   | _     => :distant
   _         | :in_panel | _      | _        | _     => :speech
@@ -51,10 +55,10 @@ claim every scene: Scene {
     and (treatment_for(scene) == :radio) == (scene.has(:spoken) and scene.has(:radio))
 }
 
-// A burst or a song is one treatment wherever the speaker is.
+// Speech in the open air is lettered by where the speaker is, however it's delivered.
 claim every scene: Scene {
-  if treatment_for(scene) is :burst | :song {
-    treatment_for(scene.but(:in_panel)) == treatment_for(scene.but(:off_panel))
+  if scene.has(:spoken) and scene.has(:air) {
+    treatment_for(scene.but(:in_panel)) != treatment_for(scene.but(:off_panel))
   }
 }
 

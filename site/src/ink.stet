@@ -15,14 +15,14 @@ pub data Ink {
 }
 
 pub table ink_of(treatment: Treatment) -> Ink {
-  :whisper     => Ink { letters: gray, pen_width: 12, is_dashed: true }
-  :distant     => Ink { letters: gray, pen_width: 13, outline_width: 9 }
-  :burst       => Ink { pen_width: 19, outline_width: 16 }
-  :muffled     => Ink { letters: gray, pen_width: 12 }
-  :telepathy   => Ink { fill: "#42336b", letters: white }
-  :inner_voice => Ink { fill: "#d5ecf5" }
-  :caption     => Ink { fill: "#fbe38a" }
-  else         => Ink {}
+  :whisper                   => Ink { letters: gray, pen_width: 12, is_dashed: true }
+  :distant                   => Ink { letters: gray, pen_width: 13, outline_width: 9 }
+  :burst or :off_panel_burst => Ink { pen_width: 19, outline_width: 16 }
+  :muffled                   => Ink { letters: gray, pen_width: 12 }
+  :telepathy                 => Ink { fill: "#42336b", letters: white }
+  :inner_voice               => Ink { fill: "#d5ecf5" }
+  :caption                   => Ink { fill: "#fbe38a" }
+  else                       => Ink {}
 }
 
 // Ink spreads to each side of its path, but never across the margin round the words.

@@ -8,7 +8,7 @@ test "a queried line waits in the notebook until the writer replies" {
   tab = open_tab("/")
   for label in ["Thought", unknown, "Nobody hears it", "Next line"] { tab.click(label) }
   expect tab.is_focused("The line") and tab.value("The line") == ""
-  expect tab.count(css(".standing")) == 12
+  expect tab.count(css(".standing")) == 14
   tab.type("The line", "Later.")
   expect tab.texts(css(".result")) == ["Ask the writer", "Unfinished"]
   tab.click("Neither: it’s narration")

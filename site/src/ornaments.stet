@@ -26,7 +26,10 @@ pub view Ornaments(treatment: Treatment, body: Rect, panel: Panel) {
       stroke-width="2.5"
       transform={panel.sheet_at(Tail.squink.tip(panel))}
     />
-    :song => for x in [body.left - panel.scaled(6), body.right + panel.scaled(4)] {
+    :song | :off_panel_song => for x in [
+      body.left - panel.scaled(6),
+      body.right + panel.scaled(4),
+    ] {
       <path
         d={music_note}
         fill={black}

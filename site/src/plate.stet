@@ -49,11 +49,7 @@ view Seated(place: Seat, on.examine) {
     style.--count={place.count}
   >
     <button class="plain" aria-label="Look closer: {@treatment.title}" on.click={on.examine()}>
-      <Specimen
-        treatment={@treatment}
-        rows={desk.rows_for(@treatment)}
-        is_off_panel={desk.is_off_panel}
-      />
+      <Specimen treatment={@treatment} rows={desk.rows_for(@treatment)}/>
       <span class="legend">
         <b>{@treatment.number()}</b> <span class="name">{@treatment.title}</span>
         <small>{gloss(@treatment)}</small>

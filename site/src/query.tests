@@ -44,13 +44,13 @@ test "a script that says nothing gets every question, each with its condition" {
     2. If it’s spoken aloud: is it heard through the open air, through a wall or door, or over a radio or phone?
     3. If it’s spoken aloud, and heard through the open air: is it in an ordinary voice, faint, shouted, or sung?
     4. If it’s thought: is it a private thought or sent mind to mind?
-    5. If it’s spoken aloud, and heard through the open air, and in an ordinary voice or faint; or if it’s thought, and a private thought: is the speaker in the panel or out of it?
+    5. If it’s spoken aloud, and heard through the open air; or if it’s thought, and a private thought: is the speaker in the panel or out of it?
     """
 }
 
 test "an unknown that couldn't change the balloon isn't asked" {
-  shout: List<Answer> = [:known(:spoken), :unknown(:place), :unknown(:route), :known(:shouted)]
-  expect queries(shout).map(query => query.question) == [:route]
+  sent: List<Answer> = [:unknown(:voice), :unknown(:place), :known(:radio), :known(:sent)]
+  expect queries(sent).map(query => query.question) == [:voice]
   expect draft_note(mara, [:known(:spoken), :unknown(:place), :known(:radio)]) is none
 }
 

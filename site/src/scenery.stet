@@ -9,11 +9,10 @@ table Mouth | path: Str {
   wide      | "M3,10 L16,8 Q15,20 8,20 Q3,19 3,10"
 }
 
-pub view Scenery(treatment: Treatment, is_off_panel: Bool) {
+pub view Scenery(treatment: Treatment) {
   <g class="scenery">
     match treatment {
-      :burst | :song if is_off_panel => <Listener/>
-      :off_panel => <Listener/>
+      :off_panel | :off_panel_burst | :off_panel_song => <Listener/>
       :speech => <Speaker mouth={:talking}/>
       :whisper | :song => <Speaker mouth={:round}/>
       :burst => <Speaker mouth={:wide}/>

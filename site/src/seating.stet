@@ -26,5 +26,5 @@ test "survivors close up, and the rest stay where they fell" {
   expect seat(:cloud, answers)
     is Seat { position: 0, count: 3, ruled_out_by: some(:known(:off_panel)), .. }
   expect seat(:burst, answers)
-    is Seat { position: 4, count: 12, ruled_out_by: some(:known(:thought)), .. }
+    is Seat { position: 4, count: 14, ruled_out_by: some(:known(:thought)), .. }
 }

@@ -70,8 +70,10 @@ test "each treatment is named at the end of its own way through the key" {
     ("a b a a", "Off-panel balloon", "said out of sight"),
     ("a a a b", "Whisper", "faint, and in sight"),
     ("a b a b", "Distant voice", "faint, and out of sight"),
-    ("a b a c", "Burst", "shouted"),
-    ("a a a d", "Song balloon", "sung"),
+    ("a a a c", "Burst", "shouted in sight"),
+    ("a b a c", "Off-panel burst", "shouted out of sight"),
+    ("a a a d", "Song balloon", "sung in sight"),
+    ("a b a d", "Off-panel song", "sung out of sight"),
     ("a b b", "Muffled balloon", "through a wall"),
     ("a a c", "Radio balloon", "over a radio or phone"),
     ("b a a", "Thought cloud", "the thinker is in sight"),
@@ -104,4 +106,25 @@ test "the writer is asked where a shouter or a singer is" {
   tab.click("Change place: {unknown}")
   tab.click("In the panel")
   expect tab.texts(css(".verdict h2")) == [in_panel] and tab.count(css(".asking, .note")) == 0
+}
+
+test "a shout from out of the panel is figure 6 of 14" {
+  tab = open_tab("/")
+  expect tab.texts(css(".tally")) == ["14 of 14 still possible"]
+  legends = tab.texts(css(".legend b, .legend .name"))
+  expect legends[8..16].join(" ") == "5 Burst 6 Off-panel burst 7 Song balloon 8 Off-panel song"
+  expect legends[26..] == ["14", "Caption"]
+  tab.click("Spoken aloud")
+  expect tab.count(css(".standing")) == 10
+  tab.click("Out of the panel")
+  expect tab.texts(css(".standing .name")) == [
+    "Off-panel balloon", "Distant voice", "Off-panel burst", "Off-panel song", "Muffled balloon",
+    "Radio balloon",
+  ]
+  for label in ["Through the open air", "Shouted", "Save the balloon as SVG"] { tab.click(label) }
+  expect tab.texts(css(".verdict hgroup > *")) == ["Identified · Figure 6", "Off-panel burst"]
+  [file] = tab.downloads() else panic("there should be one download")
+  expect file.name == "off-panel-burst.svg"
+  expect file.text().contains(tab.attribute(css(".standing .outline"), "points") else "no outline")
+  expect file.text().contains(tab.attribute(css(".standing svg"), "viewBox") else "no panel")
 }
