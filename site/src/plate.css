@@ -1,7 +1,7 @@
 .plate {
   --gutter: 1rem;
   --legend: 3.9rem;
-  --most-columns: 4;
+  --most-columns: 5;
   --most-height: max(33rem, 100dvh - 12rem);
   position: sticky;
   top: 0;
@@ -28,12 +28,15 @@ header {
 .tally { font-size: 1rem; font-style: italic }
 
 /* Seats are placed by arithmetic and not by a grid, so that they can glide and grow as others go.
-   They take two rows where they can. */
+   Up to eight take two rows and more take three, if the plate is wide enough. The rows are as even
+   as they can be. In a short window the plate scrolls, before a seat gets too narrow for its name. */
 .seats, .seat {
-  --columns: min(var(--count), max(2, round(up, var(--count) / 2, 1)), var(--most-columns));
-  --rows: round(up, var(--count) / var(--columns), 1);
+  --fewest-rows: clamp(min(var(--count) / 2, 2), var(--count) / 4, 3);
+  --rows: round(up, max(var(--fewest-rows), var(--count) / var(--most-columns)), 1);
+  --columns: round(up, var(--count) / var(--rows), 1);
   --row-room: calc((var(--most-height) + var(--spare-height, 0px)) / var(--rows));
-  --width: min(100cqw / var(--columns), (var(--row-room) - var(--legend)) * 1.25 + var(--gutter));
+  --width-in-view: calc((var(--row-room) - var(--legend)) * 1.25 + var(--gutter));
+  --width: min(100cqw / var(--columns), max(var(--width-in-view), 8.5rem));
   --height: calc((var(--width) - var(--gutter)) * 0.8 + var(--legend));
   --glide: 0.6s cubic-bezier(0.5, 0, 0.2, 1) 0.15s;
 }
@@ -48,9 +51,11 @@ header {
 }
 
 .seat {
-  --row: round(down, var(--position) / var(--columns), 1);
-  --column: calc(var(--position) - var(--row) * var(--columns));
-  --in-row: min(var(--columns), var(--count) - var(--row) * var(--columns));
+  --row: round(down, var(--position) * var(--rows) / var(--count), 1);
+  --row-start: round(up, var(--row) * var(--count) / var(--rows), 1);
+  --row-end: round(up, (var(--row) + 1) * var(--count) / var(--rows), 1);
+  --column: calc(var(--position) - var(--row-start));
+  --in-row: calc(var(--row-end) - var(--row-start));
   position: absolute;
   top: calc(var(--row) * var(--height));
   left: calc(50cqw + (var(--column) - var(--in-row) / 2) * var(--width));
@@ -78,7 +83,7 @@ header {
 .legend {
   display: block;
   padding-top: 0.3rem;
-  font-size: 1rem;
+  font-size: clamp(0.82rem, var(--width) / 11.5, 1rem);
   line-height: 1.15;
   text-align: center;
 }
@@ -118,6 +123,7 @@ header {
 }
 
 @container (width < 43rem) {
+  .seats { --most-columns: 4 }
   .legend { font-size: 0.82rem }
 }
 
