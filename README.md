@@ -81,6 +81,11 @@ adds just that line, and only tested that it returns to its old place. The brows
 lock, so if two tabs save within a few milliseconds, one change can still be lost. That the notebook
 outlasts a crash of the browser was checked by hand.
 
+**An unreadable notebook is reported.** A notice offers the stored text, exactly as it is, as a
+file. It stays until you dismiss it or leave the page. You can work meanwhile, and your first change
+saves a new notebook in the old one's place. Damage that comes while the page is open is reported
+too. All of this is only tested.
+
 **A saved file can be opened.** The file goes through a filter, which is proved to leave no
 character that XML forbids, and to change no other. That the whole file is well formed is only
 tested, with a small, strict reader of the tests' own.
@@ -117,7 +122,7 @@ tested, with a small, strict reader of the tests' own.
 | Lettering | alphabet, pen, stacking, direction, lettering, svg_text |
 | Balloons | geometry, edges, tails, panel, enclosing, balloon |
 | Each treatment's look and description | specimen, ink, field_notes |
-| State and actions | desk, keyboard, saving |
+| State and actions | desk, keyboard, saving, rescue |
 | Views | app, slip, questions, verdict, account, lines, plate, closer_look, drawing, ornaments, scenery |
 
 It uses Stet's look, dialog, toasts, shortcuts and icons. It leaves extra/data_table, since the

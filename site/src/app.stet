@@ -6,6 +6,7 @@ import ./keyboard
 import ./lines { Lines }
 import ./plate { Plate }
 import ./questions { Questions }
+import ./rescue { Rescue }
 import ./slip { Slip }
 
 view Page() {
@@ -16,6 +17,7 @@ view Page() {
         <h1>"Which Balloon Is This?"</h1>
         <p class="lead">"Type the line, then answer only what the script tells you."</p>
       </header>
+      <Rescue/>
       <Slip/>
       <Questions/>
       if desk.reopened is none { <Verdict/> }

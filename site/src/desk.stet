@@ -8,6 +8,7 @@ import ./house_style { Treatment }
 import ./key { Key, next_question }
 import ./lettering { Row, letter }
 import ./notebook { Entry, Notebook }
+import ./rescue
 import ./script { Question }
 import ./specimen { slant_of }
 
@@ -69,25 +70,44 @@ pub fn reopen(question: Question?) {
 }
 
 pub fn start_new_line() {
-  @saved.change(it => it.turn_to_blank())
+  change_notebook(it => it.turn_to_blank())
   forget_gestures()
   Window.focus("wording")
 }
 
 pub fn turn_to(seen: Entry, seen_at: Int) {
-  @saved.change(it => it.turn_to(seen, seen_at))
+  change_notebook(it => it.turn_to(seen, seen_at))
   reopen(none)
 }
 
 pub action remove_line(seen: Entry, seen_at: Int) {
   overlap if running
 
-  at = @saved.change(it => it.remove(seen, seen_at)) else return
+  at = change_notebook(it => it.remove(seen, seen_at)) else return
   place = @gaps.leave(at)
   forget_gestures()
   if await toasts.show_with_button("The line was removed.", "Undo") {
     position = @gaps.fill(place)
-    @saved.change(it => it.put_back(seen, position))
+    change_notebook(it => it.put_back(seen, position))
+  }
+}
+
+task watch_for_damage {
+  restart on @saved.is_unreadable, @earlier.is_unreadable
+
+  offer_if_unreadable()
+}
+
+// A save replaces whatever is stored, which may have been damaged since this tab last heard.
+fn change_notebook<R: Owned>(make_change: pure fn(edit Notebook) -> R) -> R {
+  @saved.read_again()
+  offer_if_unreadable()
+  @saved.change(make_change)
+}
+
+fn offer_if_unreadable() {
+  if @saved.is_unreadable or (@saved.found is none and @earlier.is_unreadable) {
+    rescue.offer(Storage.get(:unsent, "notebook") else Storage.get(:local, "notebook") else return)
   }
 }
 
@@ -98,7 +118,7 @@ fn forget_gestures() {
 
 fn revise(revised: Entry) {
   seen = @entry
-  @saved.change(it => it.revise(seen, revised))
+  change_notebook(it => it.revise(seen, revised))
 }
 
 fn move_to(next: Key) {

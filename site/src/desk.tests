@@ -148,5 +148,5 @@ test "songs that were saved when there were twelve treatments show what they now
   tab.reload()
   expect tab.texts(css(".words, .result")) == ["La", "Off-panel song", "Fa", "Ask the writer"]
   expect tab.texts(css(".standing .name")) == ["Song balloon", "Off-panel song"]
-  expect tab.count(css(".given")) == 4
+  expect tab.count(css(".given")) == 4 and tab.count(css(".rescue")) == 0
 }

@@ -108,3 +108,17 @@ test "there's no notice on a first visit, or if the notebook that's in use can b
     expect tab.value("The line") == "One" and not tab.is_visible(notice)
   }
 }
+
+test "looking for damage loses no line that couldn't be saved, and brings back no dismissed notice" {
+  tab = open_tab("/")
+  tab.store(:unsent, "notebook", each("damaged", `{"entries":[{}]}`))
+  tab.set_storage_full(true)
+  if tab.is_visible(notice) { tab.click("Dismiss") }
+  for wording in ["One", "Two", "Three"] {
+    tab.type("The line", wording)
+    tab.click("Next line")
+  }
+
+  expect tab.texts(css(".words")) == ["One", "Two", "Three", "(no words yet)"]
+  expect not tab.is_visible(notice)
+}
