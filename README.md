@@ -100,13 +100,18 @@ tested, with a small, strict reader of the tests' own.
   asked for again. Keeping it would mean holding answers that the key doesn't show.
 - A shout or a song from out of the panel has a treatment of its own, so the writer is asked where
   the speaker is.
-- A word of over 40 letters runs on to the next row. Words that are strung together by dashes or
-  dots break at the first one that starts after 40 characters. Chinese and Japanese break between
-  characters.
+- A row may end after "--", "—", "..." or "…" between two letters, as it may at a space. The mark
+  stays whole, with the word before it. One that opens a line stays with the word after it, even
+  across a space.
+- A word of over 40 letters runs on to the next row. Words that are strung together in any other way,
+  as by single hyphens, break at the first one that starts after 40 characters. Chinese and Japanese
+  break between characters.
 - Thai, Lao and Khmer aren't supported. The page can't tell where their words end, so it takes a
   phrase for one word, and may cut it anywhere after 40 letters.
 - A line with nothing to see in it is blank, and shows stand-in words.
 - Each paragraph runs the way that its first letter does, as in the field where it's typed.
+- The pen letters A to Z, ß, ø, æ and œ, and their common accents. A line with a letter that it lacks
+  is all set in type.
 - The pen draws every kind of space alike. Spaces at a row's ends take no room, and nor does an
   invisible character such as a soft hyphen.
 - In a balloon and its file, a vertical tab or a form feed is a space, and any other character that

@@ -105,6 +105,10 @@ pub table drawing(letter: Char) -> Str? {
   'ß'  => "M0,100 L1,30 Q2,-2 27,-2 Q48,-1 48,20 Q48,38 25,45 Q57,50 57,75 Q56,104 22,99"
   'ø'  => "M29,30 Q0,32 0,67 Q0,100 26,100 Q55,98 55,63 Q55,30 29,30 M52,22 L3,108"
   'Ø'  => "M40,0 Q0,3 0,53 Q0,100 36,100 Q75,98 75,47 Q75,0 40,0 M70,-6 L5,106"
+  'æ'  => "M6,37 Q15,30 26,30 Q45,31 44,58 Q44,100 18,100 Q0,100 0,83 Q0,64 44,64 Q90,66 90,47 Q89,30 71,30 Q44,33 44,68 Q44,100 69,100 Q81,100 91,91"
+  'Æ'  => "M0,100 Q22,48 52,3 L104,0 M52,3 L52,100 L106,97 M53,50 L95,47 M16,69 L52,66"
+  'œ'  => "M27,30 Q0,32 0,67 Q0,100 24,100 Q50,98 50,63 Q50,30 27,30 M51,67 Q97,68 97,47 Q96,30 78,30 Q50,33 50,68 Q50,100 76,100 Q88,100 98,91"
+  'Œ'  => "M105,0 L42,2 Q0,4 0,53 Q0,100 38,100 L107,97 M58,2 L56,99 M58,50 L97,47"
   else => none
 }
 

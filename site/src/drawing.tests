@@ -193,6 +193,13 @@ test "every specimen on the plate shows all of a speech, and nothing else" {
   }
 }
 
+test "œ and æ are lettered by hand, in every treatment" {
+  wording = "Mon cœur! ŒIL, Æsir, Cæsar."
+  tab = open_with_line(wording)
+  expect tab.count(css(".specimen text")) == 0
+  for treatment in Treatment.all { expect read_back(tab, ".plate", treatment) == wording }
+}
+
 test "every closer look shows all of a speech, and nothing else" {
   set_time_limit(120s)
   wording = speeches[each(0, 1)]

@@ -21,7 +21,6 @@ fn read_back(wording: Str, slant: Slant) -> List<Text> {
 
 test "nothing that an editor would tidy is tidied" {
   wording = each(
-    "No--wait---no",
     "So... . . . ?!!",
     `"it's" ''so''`,
     "i  said ,teh teh",
@@ -30,6 +29,10 @@ test "nothing that an editor would tidy is tidied" {
   )
 
   expect read_back(wording, each(:upright, :italic)).join(" ") == wording
+}
+
+test "no dash is tidied either, though a row may end after one" {
+  expect read_back("No--wait---no", each(:upright, :italic)) == ["No--", "wait---no"]
 }
 
 test "every character of the alphabet reads back beside every other" {

@@ -59,10 +59,12 @@ pub fn is_space(character: Str) -> Bool { character.chars.all(part => part.is_sp
 // Pasted text can hide a soft hyphen or the like in a word. If that took room, it would split it.
 pub fn is_invisible(character: Str) -> Bool { character.chars.all(unicode.is_default_ignorable) }
 
+pub fn is_letter_at(characters: [Str], at: Int) -> Bool {
+  characters.get(at) is some(character) and character.chars.any(unicode.is_letter)
+}
+
 fn is_lone_i(characters: [Str], at: Int) -> Bool {
-  characters[at] == "I" and [at - 1, at + 1].all(beside => {
-    not (characters.get(beside) else "").char_list().any(unicode.is_letter)
-  })
+  characters[at] == "I" and [at - 1, at + 1].all(beside => not is_letter_at(characters, beside))
 }
 
 fn Writing.add_glyph(edit self, moves: [Move]) {

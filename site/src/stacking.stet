@@ -1,6 +1,6 @@
 // Breaks a line into rows as a letterer does: short at the top and bottom, and long in the middle.
 import unicode
-import ./pen { is_invisible, is_space, write_by_hand }
+import ./pen { is_invisible, is_letter_at, is_space, write_by_hand }
 
 // A word is split only if it's longer than this, and no hyphen is ever added.
 const longest_word = 40
@@ -89,6 +89,8 @@ fn split_words(paragraph: Str) -> List<Word> {
 
 // Whether a row may start at each of these characters.
 fn places_to_break(characters: [Str]) -> List<Bool> {
+  opening = opening_size(characters)
+
   // A run starts at the last place to break. A stretch is one word, or all that's between two.
   var places = List<Bool>(), run_start = 0, stretch_start = 0
   for at in 0..characters.size {
@@ -96,7 +98,7 @@ fn places_to_break(characters: [Str]) -> List<Bool> {
       stretch_start = at
     }
 
-    places.push(at > 0 and can_break(characters, at, at - run_start, at - stretch_start))
+    places.push(at > opening and can_break(characters, at, at - run_start, at - stretch_start))
     if places[at] { (run_start, stretch_start) = (at, at) }
   }
 
@@ -107,6 +109,14 @@ fn can_break(characters: [Str], at: Int, run_length: Int, stretch_length: Int) -
   (before, after) = (characters[at - 1], characters[at])
   if is_space(after) or closing_marks.contains(after) { return false }
 
+  // A pause between two letters stays whole, with the word before it, and a row may end there.
+  for start in max(at - longest_pause, 0)..=at {
+    end = pause_end(characters, start) else continue
+    if at <= end and is_letter_at(characters, start - 1) and is_letter_at(characters, end) {
+      return at == end
+    }
+  }
+
   // Even a no-break space or a dash is a better place to break than the middle of a word.
   if run_length >= longest_word {
     if is_space(before) { return true }
@@ -115,6 +125,27 @@ fn can_break(characters: [Str], at: Int, run_length: Int, stretch_length: Int) -
   }
 
   before == " " or needs_no_space(before) or stretch_length >= longest_word
+}
+
+const longest_pause = 3
+
+// A pause is a dash or an ellipsis. This is none unless one starts here.
+fn pause_end(characters: [Str], start: Int) -> Int? {
+  match characters[start..] {
+    ["—" | "…", ..] => start + 1
+    ["-", "-", ..] => start + 2
+    [".", ".", ".", ..] => start + 3
+    else => none
+  }
+}
+
+// A pause that opens a paragraph, with any spaces round it, stays with the word after it.
+fn opening_size(characters: [Str]) -> Int {
+  start = characters.find_where(it => not is_space(it)) else return 0
+  var end = pause_end(characters, start) else return 0
+  while end < characters.size and is_space(characters[end]) { end += 1 }
+
+  end
 }
 
 // The marks inside "don't" and "1,000" are part of the word.

@@ -32,7 +32,61 @@ test "a character is never cut in two" {
 
 test "words that are strung together by dashes are broken between, and not through" {
   expect stack("Wait—no—stop—please—don't—go—in—there—Mara—please")
-    == ["Wait—no—stop—please—don't—go—in—there—Mara—", "please"]
+    == ["Wait—no—", "stop—please—don't—", "go—in—there—", "Mara—please"]
+  expect stack("Wait--no--stop--please--don't--go!")
+    == ["Wait--no--", "stop--please--", "don't--go!"]
+  expect stack("...and then...nothing...nothing at all")
+    == ["...and then...", "nothing...", "nothing at all"]
+}
+
+test "single hyphens hold words together, until the run is as long as the longest word" {
+  expect stack("mother-in-law") == ["mother-in-law"]
+  expect stack("Wait-no-stop-please-don't-go-in-there-Mara-please")
+    == ["Wait-no-stop-please-don't-go-in-there-Mara-", "please"]
+}
+
+// Puts a bar at each place where a row may end.
+fn with_bars(paragraph: Str) -> Text {
+  var parts = List<Text>(), rest = paragraph
+  for word in split_words(paragraph) {
+    parts.push(rest[..word.size])
+    rest = rest[word.size..]
+  }
+
+  parts.join("|")
+}
+
+test "a row may end after a pause that's between letters, and not before or in it" {
+  pause = each("--", "—", "...", "…")
+  for word in [
+    "I",
+    "don't",
+    "e\u{301}te\u{301}",
+    "нет",
+    "שלום",
+    "誰",
+    "\u{200b}no\u{ad}",
+    "A".repeat(40),
+  ] {
+    expect with_bars("{word}{pause}{word}{pause}{word}") == "{word}{pause}|{word}{pause}|{word}"
+  }
+}
+
+test "a pause that opens a line stays with the word after it" {
+  opening =
+    each("", "  ") + each("--", "—", "...", "…") + each("", " ") + each("A".repeat(40), "誰")
+  expect with_bars("{opening} so") == "{opening} |so"
+}
+
+test "a mark that isn't a pause between two letters is no place to end a row" {
+  for text in [
+    "1914--18", "3...2...go", "no--", "no--!", "what?--no", "“...and", "no---wait", "so..what",
+    "Paris–Rome",
+  ] {
+    expect with_bars(text) == text
+  }
+
+  expect with_bars("wait --no ...go") == "wait |--no ...go"
 }
 
 const whole_words: List<Text> = [

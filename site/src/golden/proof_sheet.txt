@@ -130,47 +130,58 @@
 · █             · ▀█▄▄█▀        ·   ▀█▄█        · ▀█▄█▀▀█▄      ·    █▀         ·   █▀   ██     · █▀   ▀█
 
 
-  y               z               ~               ¡               ¿               Ø               ß
+  y               z               ~               ¡               ¿               Æ               Ø
 
-                                                                                    ▄▄█▀▀██▀       ▄█▀▀█▄
-                                                                                   █▀   ▄█▀█      █▀    █
-  █     ▄█        ▀▀▀▀▀██                         ▀█                 ▀█           █    ▄█  █      █   ▄█▀
-  ▀█    █             █▀          ▄▄▄▄▄ ▄▄                                        █   ▄█   █      █  ▀▀█▄
-   ▀█  █▀           ▄█▀           ▀   ▀▀▀         █                  █▀           █  ▄▀    █      █     ▀█
-    ▀██▀           ▄█                             █                ▄█▀            ▀██▀    █▀      █      █
-·    ██         · ██▄▄▄▄▄       ·               · █             · █▀            ·  █▀█▄▄█▀▀     · █  ▄▄█▀▀
-    ▄█                                            █               █▄   ▄▄          ▀
+                                                                                        ▄▄▄█▀▀▀▀    ▄▄█▀▀██▀
+                                                                                       █▀█         █▀   ▄█▀█
+  █     ▄█        ▀▀▀▀▀██                         ▀█                 ▀█               █▀ █        █    ▄█  █
+  ▀█    █             █▀          ▄▄▄▄▄ ▄▄                                          ▄█▀  █▀▀▀▀▀   █   ▄█   █
+   ▀█  █▀           ▄█▀           ▀   ▀▀▀         █                  █▀            ▄█▄▄▄▄█        █  ▄▀    █
+    ▀██▀           ▄█                             █                ▄█▀             █     █        ▀██▀    █▀
+·    ██         · ██▄▄▄▄▄       ·               · █             · █▀            · █▀     █▄▄▄█▀▀·  █▀█▄▄█▀▀
+    ▄█                                            █               █▄   ▄▄                          ▀
   ▀▀▀                                             ▀                ▀▀▀▀▀
-  ø               ı               –               —               ‘               ’               “
+  ß               æ               ø               ı               Œ               œ               –
 
-                                                                  ▄█               █              ▄█ ▄█
-        ▄▄                                                        █               ▄█              █  █
-   ▄█▀▀██         █
-  █▀  ▄▀▀█        █
-  █  █▀  █        █               ▀▀▀▀▀▀▀▀        ▀▀▀▀▀▀▀▀▀▀▀▀▀
-  █▄█▀  ▄█        █
-·  ██▄▄▀▀       · █             ·               ·               ·               ·               ·
-  ▀▀
+   ▄█▀▀█▄                                                           ▄▄▄█▀█▀▀▀▀▀▀
+  █▀    █                               ▄▄                         █▀    █
+  █   ▄█▀          █▀▀▀█▄█▀▀▀█     ▄█▀▀██         █               █▀     █         ▄█▀▀█▄▄█▀▀█▄
+  █  ▀▀█▄              ██    █    █▀  ▄▀▀█        █               █      █▀▀▀▀▀   █▀    ██    █
+  █     ▀█        ▄▄▄▀▀██▀▀▀▀     █  █▀  █        █               █      █        █     █▄▄█▀▀▀   ▀▀▀▀▀▀▀▀
+  █      █        █    ██         █▄█▀  ▄█        █               ▀█     █        █▄   ▄█▄
+· █  ▄▄█▀▀      · ▀█▄▄▀▀▀█▄▄█▀  ·  ██▄▄▀▀       · █             ·  ▀▀█▄▄▄█▄▄▄▀▀▀·  ▀█▄█▀ ▀█▄▄█▀ ·
+                                  ▀▀
 
-  ”               …               I, as a word    accent of è     accent of é     accent of ê     accent of ẽ
+  —               ‘               ’               “               ”               …               I, as a word
 
-   █  █                           ▀▀█▀▀▀            ▀█▄              █▀            ▄█▀█▄           █▀█▄█▀
-  ▄█ ▄█                             █
-                                    █
-                                    █
-                                    █
-                                    █
-·               · █   █   █     · ▄▄█▄▄▄        ·               ·               ·               ·
-
-
-  accent of ē     accent of ë     accent of e̊     accent of ě     accent of ȩ     accent of ģ
-                                    ▄▄▄▄                                             ▄█
-   ▄▄▄▄▄            ▄  ▄            █▄▄█           ▀█▄█▀                             █
-                                     ▀
+                  ▄█               █              ▄█ ▄█            █  █                           ▀▀█▀▀▀
+                  █               ▄█              █  █            ▄█ ▄█                             █
+                                                                                                    █
+                                                                                                    █
+  ▀▀▀▀▀▀▀▀▀▀▀▀▀                                                                                     █
+                                                                                                    █
+·               ·               ·               ·               ·               · █   █   █     · ▄▄█▄▄▄
 
 
+  accent of è     accent of é     accent of ê     accent of ẽ     accent of ē     accent of ë     accent of e̊
+                                                                                                    ▄▄▄▄
+    ▀█▄              █▀            ▄█▀█▄           █▀█▄█▀          ▄▄▄▄▄            ▄  ▄            █▄▄█
+                                                                                                     ▀
 
 
-·               ·               ·               ·               ·    ▄▄         ·
-                                                                      █
-                                                                    ▀▀▀
+
+
+·               ·               ·               ·               ·               ·               ·
+
+
+  accent of ě     accent of ȩ     accent of ģ
+                                     ▄█
+   ▀█▄█▀                             █
+
+
+
+
+
+·               ·    ▄▄         ·
+                      █
+                    ▀▀▀
