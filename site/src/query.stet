@@ -133,7 +133,7 @@ pub fn supposition(question: Question, answers: [Answer]) -> Text? {
 
 // Returns none if the question is always needed.
 fn Query.condition(self) -> Text? {
-  clauses = @needed_in.map(it => it.conditions.map(facts => either(facts)).join(", and "))
+  clauses = @needed_in.map(clause)
   if clauses == [""] { none } else { clauses.join("; or if it’s ") }
 }
 
@@ -142,6 +142,13 @@ fn Query.sentence(self, speaker: Str) -> Text {
   choices = either(@question.facts())
   condition = @condition() else return "Is {subject} {choices}?"
   "If it’s {condition}: is {subject} {choices}?"
+}
+
+fn clause(circumstance: Circumstance) -> Text {
+  // "A private thought" already says that it's thought.
+  is_private = circumstance.conditions.any(facts => facts is [:unheard])
+  said = circumstance.conditions.filter(facts => not (is_private and facts is [:thought]))
+  said.map(facts => either(facts)).join(" and ")
 }
 
 fn either(facts: [Fact]) -> Text {

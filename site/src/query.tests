@@ -42,9 +42,9 @@ test "a script that says nothing gets every question, each with its condition" {
     Before I choose a balloon for this:
     1. Is it spoken aloud, thought, or narration?
     2. If it’s spoken aloud: is it heard through the open air, through a wall or door, or over a radio or phone?
-    3. If it’s spoken aloud, and heard through the open air: is it in an ordinary voice, faint, shouted, or sung?
+    3. If it’s spoken aloud and heard through the open air: is it in an ordinary voice, faint, shouted, or sung?
     4. If it’s thought: is it a private thought or sent mind to mind?
-    5. If it’s spoken aloud, and heard through the open air; or if it’s thought, and a private thought: is the speaker in the panel or out of it?
+    5. If it’s spoken aloud and heard through the open air; or if it’s a private thought: is the speaker in the panel or out of it?
     """
 }
 
@@ -99,6 +99,11 @@ fn pick(alternatives: Str, meant: Scene) -> Fact? {
   facts.first_where(fact => meant.answer_to(fact.question) == fact)
 }
 
+// Nobody takes speech or narration for a private thought.
+fn is_so(condition: Str, meant: Scene) -> Bool {
+  pick(condition, meant) is some(fact) and (fact != :unheard or meant.voice == :thought)
+}
+
 // A writer who has only the note's sentences to go by, and skips any whose "if" isn't so.
 fn reply_to(note: Str, meant: Scene) -> List<Answer> {
   var reply = List<Answer>()
@@ -107,11 +112,7 @@ fn reply_to(note: Str, meant: Scene) -> List<Answer> {
       line.replace("Mara", "it").replace("Is it ", ": is it ").trim_suffix("?").cut_text(": is it ")
     if before.cut_text("If it’s ").1 is some(condition) {
       clauses = condition.split_text("; or if it’s ")
-      if not clauses.any(
-        clause => clause.split_text(", and ").all(part => pick(part, meant) is not none)
-      ) {
-        continue
-      }
+      if not clauses.any(it => it.split_text(" and ").all(part => is_so(part, meant))) { continue }
     }
 
     reply.push(:known(pick(after else "", meant) else panic("the true answer isn't offered")))
@@ -147,7 +148,7 @@ test "the key supposes only what she has found that the script doesn't say" {
     "",
     "Supposing it’s spoken aloud or thought…",
     "Supposing it’s spoken aloud…",
-    "Supposing it’s spoken aloud, and heard through the open air…",
+    "Supposing it’s spoken aloud and heard through the open air…",
     "Supposing it’s thought…",
   ]
 }
