@@ -46,10 +46,10 @@ same answers give the same key however they were reached.
   the writer could mean, a test replies from the note's words alone. The reply has to settle the
   choice, and to fail to with any one answer left out. The key's own "Supposing…" is only tested too.
 
-**No tail is a guess.** It's proved that the house style's tail for what the writer meant points
-into the panel only if the speaker is in it, and runs to the border only if the speaker isn't.
-Drawing that tail is only tested. So is the rule that the same words in the same treatment are drawn
-and saved the same way, whichever answers led there.
+**No tail is a guess.** It's proved that the house style's tail for what the writer meant points at
+the speaker only if they're in the panel, and runs to the border only if they aren't. Which
+treatments have a tail at all, and how it's drawn, are only tested. So is the rule that the same
+words in the same treatment are drawn and saved the same way, whichever answers led there.
 
 **Your wording is never altered.**
 
@@ -83,8 +83,8 @@ outlasts a crash of the browser was checked by hand.
 
 **An unreadable notebook is reported.** A notice offers the stored text, exactly as it is, as a
 file. It stays until you dismiss it or leave the page. You can work meanwhile, and your first change
-saves a new notebook in the old one's place. Damage that comes while the page is open is reported
-too. All of this is only tested.
+saves a new notebook in the old one's place, if storage has room to keep the old text aside too.
+Damage that comes while the page is open is also reported. The notice and its file are only tested.
 
 **A saved file can be opened.** The file goes through a filter, which is proved to leave no
 character that XML forbids, and to change no other. That the whole file is well formed is only
@@ -103,15 +103,15 @@ tested, with a small, strict reader of the tests' own.
 - A row may end after "--", "—", "..." or "…" between two letters, as it may at a space. The mark
   stays whole, with the word before it. One that opens a line stays with the word after it, even
   across a space.
-- A word of over 40 letters runs on to the next row. Words that are strung together in any other way,
-  as by single hyphens, break at the first one that starts after 40 characters. Chinese and Japanese
-  break between characters.
+- A word of over 40 letters runs on to the next row. Words that are strung together in any other
+  way, as by single hyphens, break at the first one that starts after 40 characters. Chinese and
+  Japanese break between characters.
 - Thai, Lao and Khmer aren't supported. The page can't tell where their words end, so it takes a
   phrase for one word, and may cut it anywhere after 40 letters.
 - A line with nothing to see in it is blank, and shows stand-in words.
 - Each paragraph runs the way that its first letter does, as in the field where it's typed.
-- The pen letters A to Z, ß, ø, æ and œ, and their common accents. A line with a letter that it lacks
-  is all set in type.
+- The pen letters A to Z, ß, ø, æ and œ, and their common accents. A line with a letter that it
+  lacks is all set in type.
 - The pen draws every kind of space alike. Spaces at a row's ends take no room, and nor does an
   invisible character such as a soft hyphen.
 - In a balloon and its file, a vertical tab or a form feed is a space, and any other character that

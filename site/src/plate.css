@@ -29,7 +29,7 @@ header {
 
 /* Seats are placed by arithmetic and not by a grid, so that they can glide and grow as others go.
    Up to eight take two rows and more take three, if the plate is wide enough. The rows are as even
-   as they can be. In a short window the plate scrolls, before a seat gets too narrow for its name. */
+   as they can be. A short window scrolls before a seat gets too narrow for its name. */
 .seats, .seat {
   --fewest-rows: clamp(min(var(--count) / 2, 2), var(--count) / 4, 3);
   --rows: round(up, max(var(--fewest-rows), var(--count) / var(--most-columns)), 1);
