@@ -5,13 +5,17 @@ query to the writer if the script leaves that open. It runs in the browser, with
 written in Stet, whose pages are experimental, and has only been tried in Chromium.
 
 1. Type the line. It's lettered in all fourteen treatments of the house style. The speaker, the
-   direction and where it comes are optional, and only go into the note.
+   direction and where it comes are optional. **Use the direction** starts the line afresh with the
+   answers that its direction gives. Typing a direction changes no answer.
 2. Answer up to five questions, by clicking or by typing an answer's letter. Specimens drop away as
    they're ruled out. Click one for a closer look, or click an earlier answer to change it.
 3. If one is left, it's named, and you can save it as an SVG file. If "The script doesn't say" left
    several, copy the note, and change those answers when the writer replies.
 4. **Next line** starts another. Your lines stay in a notebook in this browser, and their queries
    can be copied as one note.
+5. **Paste a script** previews a whole script, and adds its balloons to the notebook. **Next
+   unfinished** goes round those that still have a question. **Clear notebook** leaves one blank
+   line, and can be undone.
 
 ```sh
 stet run --watch    # serves the page, and needs Node 22.15 or later
@@ -19,6 +23,42 @@ stet prove          # proves the claims
 stet test           # runs the tests, some of which need Chromium
 stet release        # writes the site to site/dist
 ```
+
+## How a script is read
+
+Spaces and tabs at each text line's ends are dropped.
+
+- A **heading** is "Page" or "Panel" and a number, or a spread like "PAGES 6-7", in any case,
+  followed by nothing or by punctuation and any text. Numbers are digits, or words from "one" to
+  "ninety-nine". Headings fill in Where, and a new page clears the panel.
+- Otherwise a **cue** is an optional number ("3" or "3."), a speaker with capitals and no small
+  letters, an optional direction in parentheses, and a colon followed by white space or nothing.
+- Its **wording** starts after that, and runs to the next blank line, heading or cue, keeping its
+  line breaks.
+- Everything else is **left out**, as are SFX and cues without wording.
+
+So "McCOY: Hello.", "MARA:Hello.", "MARA (off) (faint): Hello." and a screenplay's name with no colon
+aren't cues, and nor is a name in a writing system that has no capitals. Straight after a balloon,
+such a line is more of its wording, as a description would be. A line of dialogue that looks like a
+heading or a cue is taken for one. The preview shows all of this, and the text can be mended there.
+
+Each comma-separated part of a direction that is wholly one of these terms, in any case, gives its
+answers. Where parts disagree, that question stays unanswered.
+
+| Terms | Answers |
+|-|-|
+| off, op, off-panel, off panel | Out of the panel |
+| faint | Faint |
+| whisper, whispering | Spoken, Faint |
+| shout, shouting, yelling | Spoken, Shouted |
+| singing | Spoken, Sung |
+| through wall, through door | Spoken, Through a wall |
+| radio, phone | Spoken, Over a radio |
+| thought, thinking | Thought |
+| telepathic | Thought, Mind to mind |
+
+With no direction, CAP or CAPTION is narration. Other speakers get a Speech balloon's four answers,
+unless you untick "No direction means plain speech". Both behave as if you had answered.
 
 ## Its rules
 
@@ -34,6 +74,10 @@ is tested.
 long as a fresh start would ask for them. The key stops at the first new question, and forgets the
 rest. It's proved that it holds only answers that a fresh start would have asked for, and that the
 same answers give the same key however they were reached.
+
+**A direction's answers are never forgotten because another answer changed.** They're listed first,
+in the key's order, and marked. One that you change keeps its place and loses its mark. Back and
+Start again remove them like any others. The rules above and below hold wherever answers came from.
 
 **The note asks only what would settle the choice.**
 
@@ -80,6 +124,12 @@ If that tab changed the very same line, both versions are kept. It's proved that
 adds just that line, and only tested that it returns to its old place. The browser's storage has no
 lock, so if two tabs save within a few milliseconds, one change can still be lost. That the notebook
 outlasts a crash of the browser was checked by hand.
+
+**Nothing pasted is silently lost or altered.** Each text line that isn't blank belongs to exactly
+one balloon, or is shown as a heading or as left out. Wording is the script's own, in order.
+
+**Adding a script or undoing a clear never overwrites your work,** even from another tab. Only a
+lone blank line or a lone untouched sample is replaced.
 
 **An unreadable notebook is reported.** A notice offers the stored text, exactly as it is, as a
 file. It stays until you dismiss it or leave the page. You can work meanwhile, and your first change
