@@ -3,10 +3,18 @@ import ./evidence { Answer, is_possible, matters }
 import ./house_style { Treatment }
 import ./script { Question }
 
-pub type Key { pub readonly answers: List<Answer> }
-  // Each answer is to the very question that a fresh start would have asked at that point. So
+// The `pinned` questions are those that the direction answered before the key asked anything.
+pub type Key { pub readonly answers: List<Answer>, pub readonly pinned: List<Question> }
+  // Their answers come first, in the key's order.
+  claim @pinned.size <= @answers.size
+  claim every at, question in @pinned { @answers[at].question() == question }
+  claim @pinned == Question.all.filter(question => @pinned.has(question))
+
+  // Each other answer is to the very question that a fresh start would have asked at that point. So
   // nothing can linger from a branch that the letterer has left.
-  claim every at, answer in @answers { next_question(@answers[..at]) == answer.question() }
+  claim every at in @pinned.size..@answers.size {
+    next_question(@answers[..at]) == @answers[at].question()
+  }
 
 pub fn next_question(answers: [Answer]) -> Question? {
   claim if result is some(question) {
@@ -28,21 +36,29 @@ pub fn is_answered(question: Question, answers: [Answer]) -> Bool {
   answers.any(answer => answer.question() == question)
 }
 
-// Goes through the key from the top, until it asks something that `ready` has no answer to.
-pub fn Key.afresh(ready: [Answer]) -> Key {
+fn answer_to(question: Question, answers: [Answer]) -> Answer? {
+  try answers.first_where(answer => answer.question() == question)
+}
+
+// Takes the answers to the pinned questions, and then goes through the key from the top, until it
+// asks something that `ready` has no answer to.
+pub fn Key.afresh(ready: [Answer], pinned: [Question] = []) -> Key {
   claim every answer in result.answers { ready.has(answer) }
   claim if next_question(result.answers) is some(question) { not is_answered(question, ready) }
+  claim result.pinned == Question.all.filter(it => pinned.has(it) and is_answered(it, ready))
 
-  var key = Key { answers: [] }
+  first = Question.all.filter(it => pinned.has(it) and is_answered(it, ready))
+  answers = first.map(question => answer_to(question, ready) else panic("it's answered"))
+  var key = Key { answers, pinned: first }
   while next_question(key.answers) is some(question) {
-    answer = ready.first_where(answer => answer.question() == question) else break
-    key = Key { answers: key.answers + [answer] }
+    answer = answer_to(question, ready) else break
+    key = Key { ..key, answers: key.answers + [answer] }
   }
 
   key
 }
 
-// Gives an answer, or changes an earlier one. The others are kept while they're still asked for.
+// Gives an answer, or changes an earlier one. The others are kept if pinned or still asked for.
 pub fn Key.answering(self, answer: Answer) -> Key {
   claim every kept in result.answers {
     if kept.question() == answer.question() { kept == answer } else { @answers.has(kept) }
@@ -58,15 +74,26 @@ pub fn Key.answering(self, answer: Answer) -> Key {
     }
   }
 
-  Key.afresh(@answers.filter(other => other.question() != answer.question()) + [answer])
+  // A pinned answer keeps its place if it's changed, and is never forgotten if another is.
+  claim result.pinned == @pinned
+  claim every at, question in @pinned {
+    result.answers[at] == if question == answer.question() { answer } else { @answers[at] }
+  }
+
+  others = @answers.filter(other => other.question() != answer.question())
+  Key.afresh(others + [answer], pinned: @pinned)
 }
 
-pub fn Key.without_last(self) -> Key { Key { answers: @answers[..max(@answers.size - 1, 0)] } }
+pub fn Key.without_last(self) -> Key {
+  count = max(@answers.size - 1, 0)
+  Key { answers: @answers[..count], pinned: @pinned[..min(count, @pinned.size)] }
+}
 
 // How a key was reached makes no difference. One that has had its answers changed is the same as
 // one that was given those answers from the start.
 pub proof fn same_answers_same_key(changed: Key, fresh: Key) {
   require every answer: Answer { changed.answers.has(answer) == fresh.answers.has(answer) }
+  require changed.pinned == fresh.pinned
   claim changed == fresh
 
   // Each key begins with the whole of the other.
@@ -76,7 +103,7 @@ pub proof fn same_answers_same_key(changed: Key, fresh: Key) {
 
 // Two keys that agree so far ask the same question next, and neither asks a question twice.
 proof fn start_alike(one: Key, other: Key, count: Int) {
-  require 0 <= count <= one.answers.size
+  require 0 <= count <= one.answers.size and one.pinned == other.pinned
   require every answer in one.answers { other.answers.has(answer) }
   claim count <= other.answers.size and one.answers[..count] == other.answers[..count]
 

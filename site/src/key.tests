@@ -1,7 +1,7 @@
 import ./evidence { open_questions, possible }
 
-fn walk(answers: [Answer]) -> Key {
-  var key = Key.afresh([])
+fn walk(answers: [Answer], first: [Answer] = []) -> Key {
+  var key = Key.afresh(first, pinned: Question.all)
   for answer in answers { key = key.answering(answer) }
 
   key
@@ -46,4 +46,34 @@ test "a finished key names one treatment, or else has a question for the writer"
   open = open_questions(key.answers)
   expect open.is_empty() == (possible(key.answers).size == 1)
   expect open.all(question => key.answers.has(:unknown(question)))
+}
+
+const faint_and_off: List<Answer> = [:known(:faint), :known(:off_panel)]
+
+test "pinned answers come first, in the key's order, and stay even when they no longer matter" {
+  key = walk([:known(:spoken), :known(:air)], first: faint_and_off)
+  expect key.answers == [:known(:off_panel), :known(:faint), :known(:spoken), :known(:air)]
+  expect key.answering(:unknown(:place)).answering(:known(:narrated)).answers
+    == [:unknown(:place), :known(:faint), :known(:narrated)]
+}
+
+test "a pinned answer that's taken off and given again is like any other" {
+  var key = walk([], first: faint_and_off).without_last()
+  moves: List<Answer> = [:known(:spoken), :known(:air), :known(:faint)]
+  for answer in moves { key = key.answering(answer) }
+
+  expect key.answers[1..] == moves
+  expect key.answering(:known(:narrated)).answers == [:known(:off_panel), :known(:narrated)]
+}
+
+test "whatever is pinned, a change is a fresh start, and an unknown eliminates nothing" (
+  first: List<Answer>,
+  moves: List<Answer>,
+  question: Question,
+) {
+  key = walk(moves, first: first)
+  count = Question.all.count(it => is_answered(it, first))
+  expect walk(key.answers[count..], first: key.answers[..count]) == key
+  after = possible(key.answering(:unknown(question)).answers)
+  expect possible(key.answers).all(treatment => after.has(treatment))
 }

@@ -126,7 +126,10 @@ pub fn draft_note(cue: Cue, answers: [Answer]) -> Text? {
 
 // What the key has to suppose in order to ask this, where the script has left something open.
 pub fn supposition(question: Question, answers: [Answer]) -> Text? {
-  earlier = answers.filter(answer => Int(answer.question()) < Int(question))
+  earlier = answers[..answers.find_where(it => it.question() == question) else answers.size]
+
+  // A pinned question can be reopened even if nothing would make it matter.
+  if not matters(question, earlier) { return none }
   unsaid = note_order.filter(other => earlier.has(:unknown(other)))
   "Supposing it’s {try Query.after(unsaid, question, earlier).condition()}…"
 }

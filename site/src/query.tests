@@ -121,8 +121,14 @@ fn reply_to(note: Str, meant: Scene) -> List<Answer> {
   reply
 }
 
+// A direction can answer questions that the key wouldn't have asked.
+fn all_ways_to_answer(questions: [Question]) -> List<List<Answer>> {
+  first = questions.first() else return [[]]
+  all_ways_to_answer(questions[1..]).flat_map(rest => choices(first).map(choice => rest + [choice]))
+}
+
 test "on every way through the key, the note's sentences get a full reply with nothing to spare" {
-  for answers in endings([]) {
+  for answers in endings([]) + all_ways_to_answer(Question.all) {
     note = draft_note(mara, answers) else ""
     for meant in all_scenes.filter(scene => fits(scene, answers)) {
       reply = reply_to(note, meant)
@@ -151,4 +157,12 @@ test "the key supposes only what she has found that the script doesn't say" {
     "Supposing it’s spoken aloud and heard through the open air…",
     "Supposing it’s thought…",
   ]
+}
+
+test "what the key supposes allows for pinned answers, which are out of its usual order" {
+  expect supposition(:place, [:unknown(:voice), :known(:radio)]) == "Supposing it’s thought…"
+  expect supposition(:place, [:known(:thought), :unknown(:audience)])
+    == "Supposing it’s a private thought…"
+  expect supposition(:delivery, [:known(:off_panel), :known(:faint), :known(:thought)]) is none
+  expect supposition(:delivery, [:known(:spoken), :known(:radio), :known(:shouted)]) is none
 }
