@@ -63,6 +63,11 @@ pub fn step_back() { move_to(@key.without_last()) }
 
 pub fn start_again() { move_to(Key.afresh([])) }
 
+pub fn use_direction() {
+  revise(Entry.directed(@cue))
+  reopen(none)
+}
+
 pub fn reopen(question: Question?) {
   forget_gestures()
   @reopened = question
@@ -122,7 +127,7 @@ fn revise(revised: Entry) {
 }
 
 fn move_to(next: Key) {
-  revise(Entry { ..@entry, answers: next.answers })
+  revise(@entry.with_key(next))
   reopen(none)
 }
 

@@ -5,14 +5,33 @@ import ./evidence { Answer, fits, is_possible, keeps_what_was_meant, possible }
 import ./house_style { Treatment, treatment_for }
 import ./key { Key, next_question }
 import ./query { draft_note }
-import ./script { Scene }
+import ./script { Question, Scene }
+import ./terms { answers_in }
 
-pub data Entry is Json { cue: Cue = Cue {}, answers: List<Answer> = [] }
+// `pinned` has the questions that the direction answered, and `marked` has those of its answers
+// that she hasn't changed since.
+pub data Entry is Json {
+  cue: Cue = Cue {},
+  answers: List<Answer> = [],
+  pinned: List<Question> = [],
+  marked: List<Answer> = [],
+}
 
 pub type Outcome = unfinished | named(Treatment) | queried(note: Text)
 
 // Saved answers are put through the key again, so even ones that were edited by hand make sense.
-pub fn Entry.key(self) -> Key { Key.afresh(@answers) }
+pub fn Entry.key(self) -> Key { Key.afresh(@answers, pinned: @pinned) }
+
+// The line, started afresh with the answers that its direction gives.
+pub fn Entry.directed(cue: Cue) -> Entry {
+  answers = answers_in(cue.direction)
+  Entry { cue, answers, pinned: answers.map(answer => answer.question()), marked: answers }
+}
+
+pub fn Entry.with_key(self, key: Key) -> Entry {
+  marked = @marked.filter(answer => key.answers.has(answer))
+  Entry { cue: @cue, answers: key.answers, pinned: key.pinned, marked }
+}
 
 pub fn Entry.outcome(self) -> Outcome {
   // A balloon is named only if it's right for everything that the writer could have meant.
@@ -23,7 +42,7 @@ pub fn Entry.outcome(self) -> Outcome {
   }
 
   // Once the questions are over there's a name or a note, and no note if a name would do.
-  claim if Key.afresh(@answers) returns key {
+  claim if Key.afresh(@answers, pinned: @pinned) returns key {
     (result is :unfinished) == (next_question(key.answers) is not none)
       and if result is :queried(_) { possible(key.answers).size != 1 }
   }

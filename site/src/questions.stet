@@ -23,14 +23,20 @@ pub view Questions() {
 }
 
 view Answered(answer: Answer) {
+  live mark: Text? = if desk.entry.marked.has(answer) { "from the direction" } else { none }
+
   <li class="answered" class.unknown={answer is :unknown(_)}>
     <button
       class="plain"
       aria-label="Change {answer.question().name}: {answer.label()}"
+      aria-description={@mark}
       on.click={desk.reopen(answer.question())}
     >
       <span class="topic">{answer.question().name}</span>
-      <span class="given">{answer.label()}</span>
+      <span class="reply">
+        <span class="given">{answer.label()}</span>
+        if @mark is some(mark) { <span class="mark">{mark}</span> }
+      </span>
       <span class="change"><Icon name={icons.pencil}/>"change"</span>
     </button>
   </li>

@@ -29,7 +29,10 @@ input:focus, textarea:focus {
   box-shadow: 0 1px var(--red);
 }
 
-.wording { grid-column: 1 / -1 }
+/* The button shares a row with the line's label, so nothing moves as it comes and goes. */
+.use-direction { grid-area: 2 / 2 / 3 / -1; place-self: start end; font-size: 0.85rem }
+
+.wording { grid-area: 2 / 1 / 3 / -1 }
 textarea { max-height: 8rem; font-size: 1.1rem; font-weight: bold; resize: none }
 
 @media (width < 75rem) {

@@ -1,6 +1,8 @@
 // The slip of script that she types the line on.
+import icons { Icon }
 import ./cue { Cue }
 import ./desk
+import ./terms { answers_in }
 
 pub view Slip() {
   <section class="slip" aria-label="From the script">
@@ -32,5 +34,10 @@ pub view Slip() {
         on.input={desk.set_cue(Cue { ..desk.cue, wording: value })}
       ></textarea>
     </label>
+    if not answers_in(desk.cue.direction).is_empty() {
+      <button class="link use-direction" on.click={desk.use_direction()}>
+        <Icon name={icons.corner_down_right}/>"Use the direction"
+      </button>
+    }
   </section>
 }
