@@ -9,8 +9,10 @@ pub data Cue is Json {
   location: Text = "",
 }
 
-pub fn Cue.has_words(self) -> Bool {
-  @wording.chars.any(it => not it.is_space() and not unicode.is_default_ignorable(it))
+pub fn Cue.has_words(self) -> Bool { is_visible(@wording) }
+
+pub fn is_visible(text: Str) -> Bool {
+  text.chars.any(it => not it.is_space() and not unicode.is_default_ignorable(it))
 }
 
 pub fn Cue.speaker_name(self) -> Text {
