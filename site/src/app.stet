@@ -4,16 +4,24 @@ import ./verdict { Verdict }
 import ./desk
 import ./keyboard
 import ./lines { Lines }
+import ./pasting { Pasting }
 import ./plate { Plate }
 import ./questions { Questions }
 import ./rescue { Rescue }
 import ./slip { Slip }
 
 view Page() {
+  var is_pasting = false
+
   <main class="guide light" on.keydown={keyboard.press(event)}>
     <div class="text-page">
       <header>
-        <p class="running-head">"A field guide for letterers"</p>
+        <div class="row">
+          <p class="running-head">"A field guide for letterers"</p>
+          <button class="small end" on.click={@is_pasting = true}>
+            <Icon name={icons.clipboard_paste}/>"Paste a script"
+          </button>
+        </div>
         <h1>"Which Balloon Is This?"</h1>
         <p class="lead">"Type the line, then answer only what the script tells you."</p>
       </header>
@@ -25,6 +33,7 @@ view Page() {
       if desk.notebook.entries.size > 1 { <Lines/> }
     </div>
     <Plate/>
+    if @is_pasting { <Pasting on.close={@is_pasting = false}/> }
     <toasts.ToastList/>
   </main>
 }

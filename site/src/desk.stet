@@ -7,20 +7,13 @@ import ./gaps { Gaps }
 import ./house_style { Treatment }
 import ./key { Key, next_question }
 import ./lettering { Row, letter }
-import ./notebook { Entry, Notebook }
+import ./notebook { Entry, Notebook, sample }
 import ./rescue
 import ./script { Question }
 import ./specimen { slant_of }
 
-const first_cue = Cue {
-  wording: "Is anybody still down there?",
-  speaker: "Mara",
-  direction: "off, faint",
-  location: "Page 4, panel 2",
-}
-
 // Earlier versions of the page kept the notebook here. It's used until her next change.
-live earlier = storage.slot("notebook", Notebook(Entry { cue: first_cue }))
+live earlier = storage.slot("notebook", Notebook(sample))
 
 // Only this area outlasts a crash of the browser.
 live saved =
@@ -78,6 +71,11 @@ pub fn start_new_line() {
   change_notebook(it => it.turn_to_blank())
   forget_gestures()
   Window.focus("wording")
+}
+
+pub fn add_lines(added: [Entry]) {
+  change_notebook(it => it.add(added))
+  reopen(none)
 }
 
 pub fn turn_to(seen: Entry, seen_at: Int) {

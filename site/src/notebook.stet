@@ -17,6 +17,20 @@ pub data Entry is Json {
   marked: List<Answer> = [],
 }
 
+// The line that a first visit shows.
+pub const sample = Entry {
+  cue: Cue {
+    wording: "Is anybody still down there?",
+    speaker: "Mara",
+    direction: "off, faint",
+    location: "Page 4, panel 2",
+  },
+}
+
+const plain_speech: List<Answer> = [
+  :known(:spoken), :known(:in_panel), :known(:air), :known(:ordinary),
+]
+
 pub type Outcome = unfinished | named(Treatment) | queried(note: Text)
 
 // Saved answers are put through the key again, so even ones that were edited by hand make sense.
@@ -26,6 +40,14 @@ pub fn Entry.key(self) -> Key { Key.afresh(@answers, pinned: @pinned) }
 pub fn Entry.directed(cue: Cue) -> Entry {
   answers = answers_in(cue.direction)
   Entry { cue, answers, pinned: answers.map(answer => answer.question()), marked: answers }
+}
+
+pub fn Entry.pasted(cue: Cue, is_plain_by_default: Bool) -> Entry {
+  claim result.cue == cue
+
+  if not cue.direction.is_empty() { return Entry.directed(cue) }
+  if cue.speaker is "CAP" | "CAPTION" { return Entry { cue, answers: [:known(:narrated)] } }
+  if is_plain_by_default { Entry { cue, answers: plain_speech } } else { Entry { cue } }
 }
 
 pub fn Entry.with_key(self, key: Key) -> Entry {
@@ -108,6 +130,22 @@ pub fn Notebook.turn_to_blank(edit self) {
 
   if @entries.last() != Entry {} { @entries.push(Entry {}) }
   @open = @entries.size - 1
+}
+
+pub fn Notebook.add(edit self, added: [Entry]) {
+  spec before = old @entries
+  spec is_unused = before.size == 1 and (before[0] == Entry {} or before[0] == sample)
+  claim if added.is_empty() {
+    identical(self, old self)
+  } else if is_unused {
+    @entries == added and @open == 0
+  } else {
+    @entries == before + added and @open == before.size
+  }
+
+  if added.is_empty() { return }
+  kept = if @entries == [Entry {}] or @entries == [sample] { 0 } else { @entries.size }
+  self = Notebook { entries: @entries[..kept] + added, open: kept }
 }
 
 // Returns where the entry was. The only one can't be removed, since the desk always has one.

@@ -25,3 +25,23 @@ test "of two lines that are alike, the one that was clicked is removed" {
   var notebook = Notebook { entries: [line("a"), line("b"), line("a")] }
   expect notebook.remove(line("a"), 2) == 2
 }
+
+test "a script replaces a lone blank line or untouched sample" {
+  var notebook = Notebook(each(Entry {}, sample))
+  notebook.add([line("a"), line("b")])
+  expect notebook == Notebook { entries: [line("a"), line("b")], open: 0 }
+}
+
+test "a script follows anything else, however little work is in it" {
+  notebooks: List<List<Entry>> = [
+    [Entry { cue: Cue { speaker: "Mara" } }],
+    [Entry { answers: [:known(:thought)] }],
+    [Entry.directed(sample.cue)],
+    [sample, Entry {}],
+  ]
+  for entries in notebooks {
+    var notebook = Notebook { entries }
+    notebook.add([line("a"), line("b")])
+    expect notebook == Notebook { entries: entries + [line("a"), line("b")], open: entries.size }
+  }
+}

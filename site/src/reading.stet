@@ -66,3 +66,11 @@ fn kind_of(opening: CueLine, more: [Text], location: Location) -> Kind {
   cue = Cue { wording, speaker, direction, location: location.name() }
   if speaker == "SFX" or not cue.has_words() { :left_out } else { :balloon(cue) }
 }
+
+pub fn cues_of(passages: [Passage]) -> List<Cue> {
+  passages.filter_map(it => if it.kind is :balloon(cue) { some(cue) } else { none })
+}
+
+pub fn lines_of(kind: Kind, passages: [Passage]) -> List<Text> {
+  passages.filter(it => it.kind == kind).flat_map(it => it.lines)
+}

@@ -16,13 +16,7 @@ pub const lighthouse = """
   GUARD 2 (Radio, shouting): Get out!
   """
 
-fn cues_in(script: Str) -> List<Cue> {
-  read_script(script).filter_map(it => if it.kind is :balloon(cue) { some(cue) } else { none })
-}
-
-fn lines_of(kind: Kind, script: Str) -> List<Text> {
-  read_script(script).filter(it => it.kind == kind).flat_map(it => it.lines)
-}
+fn cues_in(script: Str) -> List<Cue> { cues_of(read_script(script)) }
 
 test "a script is read into balloons, whichever line endings it has" {
   script = lighthouse.replace("\n", each("\n", " \t\r\n"))
@@ -37,7 +31,7 @@ test "a script is read into balloons, whichever line endings it has" {
 test "all of a sound effect is left out, and so is a cue without wording" {
   script = "MARA: Hush.\nSFX (off): KRAK\nBOOM\nMARA:\n\nHello?\nJONAS: \u{200b}"
   expect cues_in(script) == [Cue { speaker: "MARA", wording: "Hush." }]
-  expect lines_of(:left_out, script)
+  expect lines_of(:left_out, read_script(script))
     == ["SFX (off): KRAK", "BOOM", "MARA:", "Hello?", "JONAS: \u{200b}"]
 }
 
@@ -89,7 +83,8 @@ test "any script is read as it was written" (pieces: List<Piece>) {
   }
 
   expect cues_in(script) == cues
-  expect lines_of(:heading, script) == headings and lines_of(:left_out, script) == left_out
+  expect lines_of(:heading, read_script(script)) == headings
+    and lines_of(:left_out, read_script(script)) == left_out
 }
 
 const scraps: List<Text> = [

@@ -1,0 +1,153 @@
+import test_tabs { BrowserTab, css, open_tab }
+import ./questions { listed }
+import ./reading { lighthouse }
+
+with test_tabs
+
+pub const sequel = """
+  Panel 3
+  MARA: No.
+  MARA: No.
+  JONAS: Read it.
+  Page one says AT 10:30
+
+  McCOY: Hello.
+  MARA:
+  page twenty-two: dawn
+  ÉLODIE (cont'd): Oui.
+  """
+
+const plain = "Spoken aloud; In the panel; Through the open air; In an ordinary voice"
+
+const lighthouse_lines: List<Text> = [
+  "Page 4, panel 1|CAPTION||Midnight.|Neither: it’s narration",
+  "Page 4, panel 1|JONAS||Mara? It's 12:05 (I think): late.|{plain}",
+  "Page 4, panel 2|MARA|off, faint|Down here...\nmind the step.|Out of the panel*; Faint or whispered*",
+  "Pages 6-7|GUARD 2|Radio, shouting|Get out!|Spoken aloud*; Over a radio or phone*; Shouted*",
+]
+
+fn preview(tab: BrowserTab, script: Str) {
+  tab.click("Paste a script")
+  tab.paste("The script", script)
+}
+
+pub fn add_script(tab: BrowserTab, script: Str) {
+  preview(tab, script)
+  tab.click("Add to notebook")
+}
+
+pub fn open_line(tab: BrowserTab, number: Int) {
+  tab.click(css(".lines li:nth-child({number}) .entry"))
+}
+
+// Opens each line in turn, and reads its slip and its answers.
+pub fn read_notebook(tab: BrowserTab) -> List<Text> {
+  List.filled_by(tab.count(css(".entry")), at => {
+    open_line(tab, at + 1)
+    slip = ["Where", "Speaker", "Direction", "The line"].map(field => tab.value(field))
+    "{slip.join("|")}|{listed(tab)}"
+  })
+}
+
+test "the preview shows what each line was taken for, and closing it changes nothing" {
+  tab = open_tab("/")
+  before = tab.screen()
+  preview(tab, lighthouse)
+  expect tab.texts(css(".found")) == ["4 balloons, 4 headings and 4 lines left out"]
+  expect tab.texts(css(".heading .text"))
+    == ["PAGE FOUR (two panels)", "Panel 1. A dark stair.", "Panel 2", "PAGES 6-7"]
+  expect tab.texts(css(".left-out .text")) == [
+    "THE LIGHTHOUSE",
+    "Note to artist: keep it murky.",
+    "3. SFX: KREEEK",
+    "Jonas lifts the lamp.",
+  ]
+  expect tab.texts(css(".taken p")) == [
+    "Page 4, panel 1, CAPTION",
+    "Midnight.",
+    "Page 4, panel 1, JONAS",
+    "Mara? It's 12:05 (I think): late.",
+    "Page 4, panel 2, MARA (off, faint)",
+    "Down here... mind the step.",
+    "Pages 6-7, GUARD 2 (Radio, shouting)",
+    "Get out!",
+  ]
+
+  // This letter would answer the question behind the preview.
+  tab.press_in("Close", "a")
+  tab.click("Close")
+  expect tab.screen() == before and tab.stored(:unsent, "notebook") is none
+}
+
+test "the balloons replace the sample, and the first is opened" {
+  tab = open_tab("/")
+  add_script(tab, lighthouse)
+  expect tab.value("The line") == "Midnight." and tab.is_focused(css("#step", text: "Caption"))
+  expect tab.texts(css(".result")) == ["Caption", "Speech balloon", "Unfinished", "Radio balloon"]
+  expect read_notebook(tab) == lighthouse_lines
+}
+
+test "with the box unticked, only plain speech loses its answers" {
+  tab = open_tab("/")
+  preview(tab, lighthouse)
+  tab.click("No direction means plain speech")
+  tab.click("Add to notebook")
+  expect read_notebook(tab) == lighthouse_lines.map(line => line.replace(plain, ""))
+}
+
+test "a second script follows the first, and lines that are alike stay apart" {
+  tab = open_tab("/")
+  add_script(tab, lighthouse)
+  preview(tab, sequel)
+  expect tab.texts(css(".found")) == ["4 balloons, 2 headings and 2 lines left out"]
+  expect tab.texts(css(".left-out .text")) == ["McCOY: Hello.", "MARA:"]
+  tab.click("Add to notebook")
+  expect tab.attribute(css(".lines li:nth-child(5) .entry"), "aria-current") == "true"
+  expect read_notebook(tab)
+    == lighthouse_lines + [
+      "Panel 3|MARA||No.|{plain}",
+      "Panel 3|MARA||No.|{plain}",
+      "Panel 3|JONAS||Read it.\nPage one says AT 10:30|{plain}",
+      "Page 22|ÉLODIE|cont'd|Oui.|",
+    ]
+
+  open_line(tab, 6)
+  for label in ["Change delivery: In an ordinary voice", "Shouted"] { tab.click(label) }
+  expect tab.texts(css(".result"))[4..]
+    == ["Speech balloon", "Burst", "Speech balloon", "Unfinished"]
+}
+
+test "plain speech and narration behave as if she had answered" {
+  tab = open_tab("/")
+  add_script(tab, "MARA: Hello.\nCAP: Later.\nCAPTION (Mara): I knew.\nCAPTAIN: Aye.")
+  for label in ["Change voice: Spoken aloud", "Thought"] { tab.click(label) }
+  expect listed(tab) == "Thought; In the panel"
+  expect tab.texts(css(".result"))[1..] == ["Caption", "Unfinished", "Speech balloon"]
+}
+
+test "a text with no cue is left out, and the page shows what a cue looks like" {
+  tab = open_tab("/")
+  preview(tab, "Just some prose.")
+  expect tab.texts(css(".found, .left-out .text"))
+    == ["0 balloons, 0 headings and 1 line left out", "Just some prose."]
+  expect tab.is_visible("No balloons were found.")
+  expect tab.texts(css("samp")) == [example_cue] and cues_of(read_script(example_cue)).size == 1
+  expect tab.is_disabled("Add to notebook")
+}
+
+test "a script keeps what another tab has made of the sample, even if this one didn't hear" {
+  tab = open_tab("/")
+  preview(tab, "MARA: Hello.")
+  saved = `{"entries":[{"cue":{"wording":"Mine"}}]}`
+  tab.store(:unsent, "notebook", saved, is_heard: each(true, false))
+  tab.click("Add to notebook")
+  expect tab.texts(css(".words")) == ["Mine", "Hello."] and tab.value("The line") == "Hello."
+}
+
+test "two tabs that each have a script ready add both" {
+  (one, other) = (open_tab("/"), open_tab("/"))
+  preview(one, "MARA: One")
+  preview(other, "MARA: Two")
+  for tab in [one, other] { tab.click("Add to notebook") }
+  for tab in [one, other] { expect tab.texts(css(".words")) == ["One", "Two"] }
+}
