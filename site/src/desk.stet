@@ -83,6 +83,17 @@ pub fn turn_to(seen: Entry, seen_at: Int) {
   reopen(none)
 }
 
+// It counts from the line that she sees, though another tab may have opened a different one.
+pub fn turn_to_unfinished() {
+  (seen, seen_at) = (@entry, @notebook.open)
+  change_notebook(it => {
+    it.turn_to(seen, seen_at)
+    it.turn_to_unfinished()
+  })
+
+  reopen(none)
+}
+
 pub action remove_line(seen: Entry, seen_at: Int) {
   overlap if running
 

@@ -1,37 +1,56 @@
 // The notebook's list of lines.
 import icons { Icon }
 import ./desk
-import ./notebook { Entry }
+import ./notebook { Entry, Outcome }
 
 pub view Lines() {
   live notes = desk.notebook.notes()
+  live outcomes = desk.notebook.entries.map(entry => entry.outcome())
+  live named = @outcomes.count(it => it is :named(_))
+  live queried = @outcomes.count(it => it is :queried(_))
+  live unfinished = @outcomes.count(it => it is :unfinished)
 
   <section class="lines" aria-label="Notebook">
     <header>
       <h2 class="running-head">"Your notebook"</h2>
+      <p class="counts">"{@named} named, {@queried} queried, {@unfinished} unfinished"</p>
+    </header>
+    <div class="row tools">
+      <button class="ghost small" disabled={@unfinished == 0} on.click={desk.turn_to_unfinished()}>
+        <Icon name={icons.arrow_right}/>"Next unfinished"
+      </button>
       if @notes.size > 1 {
         <button class="ghost small" on.click={desk.copy_note(@notes.join("\n\n* * *\n\n"))}>
           <Icon name={icons.clipboard}/>"Copy {@notes.size} queries as one note"
         </button>
       }
-    </header>
+    </div>
     <ul tabindex="-1">
-      for at, entry in desk.notebook.entries key at { <Line at={at} entry={entry}/> }
+      for at, entry in desk.notebook.entries key at {
+        <Line
+          at={at}
+          entry={entry}
+          outcome={@outcomes[at]}
+          heading={desk.notebook.heading_over(at)}
+        />
+      }
     </ul>
   </section>
 }
 
-view Line(at: Int, entry: Entry) {
+view Line(at: Int, entry: Entry, outcome: Outcome, heading: Text?) {
   <li>
+    if heading is some(location) { <h3>{location}</h3> }
     <button
       class="plain entry"
       aria-current={at == desk.notebook.open}
       on.click={desk.turn_to(entry, at)}
     >
+      if not entry.cue.speaker.is_blank() { <span class="speaker">{entry.cue.speaker}</span> }
       <span class="words" dir="auto">
         if entry.cue.has_words() { {entry.cue.wording} } else { "(no words yet)" }
       </span>
-      match entry.outcome() {
+      match outcome {
         :named(treatment) => <span class="result">{treatment.title}</span>
         :queried(_) => <span class="result queried">"Ask the writer"</span>
         :unfinished => <span class="result">"Unfinished"</span>

@@ -1,4 +1,7 @@
 import test_tabs { BrowserTab, css, open_tab, wait }
+import ./pasting { add_script, open_line, sequel }
+import ./questions { listed }
+import ./reading { lighthouse }
 
 with test_tabs
 
@@ -116,5 +119,52 @@ test "whichever lines are removed, and in whatever order that's undone, they kee
         expect tab.texts(css(".words")) == wordings
       }
     }
+  }
+}
+
+test "the notebook shows each speaker, and a heading wherever Where changes" {
+  tab = open_tab("/")
+  add_script(tab, "IVO: First.\n\n{lighthouse}")
+  add_script(tab, "IVO: Nowhere.\nPage 4\nPanel 1\nIVO: Again.")
+  expect tab.texts(css(".lines h3, .speaker")).join("|")
+    == "IVO|Page 4, panel 1|CAPTION|JONAS|Page 4, panel 2|MARA|Pages 6-7|GUARD 2|"
+      + "No page or panel|IVO|Page 4, panel 1|IVO"
+  tab.type("Where", "Page 4, panel 1")
+  expect tab.texts(css(".lines h3, .speaker"))[8..] == ["Page 4, panel 1", "IVO", "IVO"]
+}
+
+test "Next unfinished opens Mara's line, whose query and marks outlast a reload" {
+  tab = open_tab("/")
+  add_script(tab, lighthouse)
+  expect tab.texts(css(".counts")) == ["3 named, 0 queried, 1 unfinished"]
+  tab.click("Next unfinished")
+  expect listed(tab) == "Out of the panel*; Faint or whispered*"
+  six = tab.texts(css(".standing .name"))
+  expect six.join(", ")
+    == "Distant voice, Muffled balloon, Radio balloon, Telepathic balloon, Inner-voice box, Caption"
+  for label in ["Spoken aloud", unknown] { tab.click(label) }
+  tab.reload()
+  expect listed(tab) == "Out of the panel*; Faint or whispered*; Spoken aloud; {unknown}"
+  expect tab.texts(css(".standing .name")) == six[..3]
+  expect tab.texts(css(".counts")) == ["3 named, 1 queried, 0 unfinished"]
+  expect tab.is_disabled("Next unfinished")
+  tab.click("Copy note")
+  expect tab.copied() == """
+    Page 4, panel 2, MARA (off, faint):
+    “Down here...
+    mind the step.”
+
+    Before I choose a balloon for this:
+    Is it heard through the open air, through a wall or door, or over a radio or phone?
+    """
+}
+
+test "Next unfinished wraps round" {
+  tab = open_tab("/")
+  add_script(tab, "{lighthouse}\n{sequel}")
+  open_line(tab, 4)
+  for speaker in ["ÉLODIE", "MARA", "ÉLODIE"] {
+    tab.click("Next unfinished")
+    expect tab.value("Speaker") == speaker
   }
 }

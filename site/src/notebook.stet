@@ -132,6 +132,28 @@ pub fn Notebook.turn_to_blank(edit self) {
   @open = @entries.size - 1
 }
 
+// Goes to the next line that still has a question, wrapping round as far as the open one itself.
+pub fn Notebook.turn_to_unfinished(edit self) {
+  claim @entries == old @entries
+  claim if @entries.any(is_unfinished) { is_unfinished(@entries[@open]) } else { @open == old @open }
+
+  // It passes over none on the way.
+  spec start = old @open
+  claim every at, entry in @entries {
+    if (if start < @open { start < at < @open } else { start < at or at < @open }) {
+      not is_unfinished(entry)
+    }
+  }
+
+  if @entries[@open + 1..].find_where(is_unfinished) is some(passed) {
+    @open += passed + 1
+  } else if @entries.find_where(is_unfinished) is some(at) {
+    @open = at
+  }
+}
+
+fn is_unfinished(entry: Entry) -> Bool { next_question(entry.key().answers) is not none }
+
 pub fn Notebook.add(edit self, added: [Entry]) {
   spec before = old @entries
   spec is_unused = before.size == 1 and (before[0] == Entry {} or before[0] == sample)
@@ -178,4 +200,12 @@ pub fn Notebook.put_back(edit self, entry: Entry, position: Int) {
 
 pub fn Notebook.notes(self) -> List<Text> {
   @entries.filter_map(entry => if entry.outcome() is :queried(note) { some(note) } else { none })
+}
+
+// A line has a heading if its Where isn't that of the line before.
+pub fn Notebook.heading_over(self, at: Int) -> Text? {
+  location = @entries[at].cue.location.trim()
+  previous = if at == 0 { "" } else { @entries[at - 1].cue.location.trim() }
+  if location == previous { return none }
+  if location.is_empty() { "No page or panel" } else { location }
 }
