@@ -106,6 +106,19 @@ pub action remove_line(seen: Entry, seen_at: Int) {
   }
 }
 
+pub action clear_notebook() {
+  overlap if running
+
+  cleared = change_notebook(it => it.clear())
+  forget_gestures()
+  Window.focus("wording")
+
+  // A whole issue's work may hang on this offer, so it stays until she dismisses it.
+  if await toasts.show_with_button("The notebook was cleared.", "Undo", duration: 0s) {
+    change_notebook(it => it.restore(cleared))
+  }
+}
+
 task watch_for_damage {
   restart on @saved.is_unreadable, @earlier.is_unreadable
 

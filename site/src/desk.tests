@@ -115,6 +115,17 @@ test "if two tabs reword one line, both wordings are kept" {
   expect tab.texts(css(".words")) == ["One, at great length", "Ones"]
 }
 
+test "undoing a clear keeps the lines that this tab missed, from before it and after" {
+  tab = open_tab("/")
+  save_unheard(tab, ["One", "Two"], 0)
+  tab.reload()
+  save_unheard(tab, ["One", "Two", "Three"], 0)
+  tab.click("Clear notebook")
+  save_unheard(tab, ["Four"], 0)
+  tab.click("Undo")
+  expect tab.texts(css(".words")) == ["One", "Two", "Three", "Four"]
+}
+
 // A test can't kill the browser, so this looks in the one area that outlasts that.
 test "the notebook is saved where a crash can't undo it" {
   tab = open_tab("/")

@@ -24,6 +24,9 @@ pub view Lines() {
           <Icon name={icons.clipboard}/>"Copy {@notes.size} queries as one note"
         </button>
       }
+      <button class="ghost small end" on.click={desk.clear_notebook()}>
+        <Icon name={icons.eraser}/>"Clear notebook"
+      </button>
     </div>
     <ul tabindex="-1">
       for at, entry in desk.notebook.entries key at {

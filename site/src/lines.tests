@@ -1,5 +1,5 @@
 import test_tabs { BrowserTab, css, open_tab, wait }
-import ./pasting { add_script, open_line, sequel }
+import ./pasting { add_script, open_line, read_notebook, sequel }
 import ./questions { listed }
 import ./reading { lighthouse }
 
@@ -167,4 +167,35 @@ test "Next unfinished wraps round" {
     tab.click("Next unfinished")
     expect tab.value("Speaker") == speaker
   }
+}
+
+test "a clear can be undone much later, and what she has typed since follows" {
+  tab = open_tab("/")
+  for script in [lighthouse, sequel] { add_script(tab, script) }
+
+  before = read_notebook(tab)
+  tab.click("Clear notebook")
+  expect tab.count(css(".entry")) == 0 and listed(tab) == ""
+  expect ["Speaker", "Direction", "Where", "The line"].all(field => tab.value(field) == "")
+  tab.type("The line", "Later")
+  wait(10m)
+  tab.click("Undo")
+  expect tab.value("The line") == "Later"
+  expect before.size == 8 and read_notebook(tab) == before + ["|||Later|"]
+}
+
+test "undoing a clear at once leaves the notebook just as it was" {
+  tab = open_with_lines(["A", "B", "C"])
+  before = tab.stored(:unsent, "notebook")
+  for label in ["Remove line 2", "Clear notebook"] { tab.click(label) }
+  for _ in 0..2 { undo(tab, 1) }
+  expect tab.stored(:unsent, "notebook") == before
+}
+
+test "undoing a clear keeps a script that another tab has added since" {
+  (tab, other) = (open_with_lines(["A", "B"]), open_tab("/"))
+  tab.click("Clear notebook")
+  add_script(other, "MARA: C")
+  tab.click("Undo")
+  for either in [tab, other] { expect either.texts(css(".words")) == ["A", "B", "C"] }
 }

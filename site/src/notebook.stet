@@ -198,6 +198,29 @@ pub fn Notebook.put_back(edit self, entry: Entry, position: Int) {
   if at <= @open { @open += 1 }
 }
 
+// Returns the notebook as it was.
+pub fn Notebook.clear(edit self) -> Notebook {
+  claim @entries == [Entry {}] and result == old self
+
+  replace(edit self, Notebook(Entry {}))
+}
+
+// Undoes a clear. Whatever she has written since comes after the cleared lines, and stays open.
+pub fn Notebook.restore(edit self, cleared: Notebook) {
+  spec since = old @entries
+  claim if since == [Entry {}] {
+    self == cleared
+  } else {
+    @entries == cleared.entries + since and @open == cleared.entries.size + old @open
+  }
+
+  self = if @entries == [Entry {}] {
+    cleared
+  } else {
+    Notebook { entries: cleared.entries + @entries, open: cleared.entries.size + @open }
+  }
+}
+
 pub fn Notebook.notes(self) -> List<Text> {
   @entries.filter_map(entry => if entry.outcome() is :queried(note) { some(note) } else { none })
 }
