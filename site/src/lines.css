@@ -19,7 +19,11 @@ li {
   align-items: center;
   margin: 0;
   border-bottom: 1px solid var(--rule);
+  /* This saves painting hundreds of rows again at each keystroke. */
+  contain: content;
 }
+
+li button { outline-offset: -2px }
 
 h3 { grid-column: 1 / -1; margin: 0.7rem 0 0.1rem; font-size: 0.9rem; overflow-wrap: anywhere }
 

@@ -1,11 +1,14 @@
 // The notebook's list of lines.
 import icons { Icon }
+import ./cue { Cue }
 import ./desk
-import ./notebook { Entry, Outcome }
+import ./notebook { Entry, Outcome, outcomes_of }
 
 pub view Lines() {
-  live notes = desk.notebook.notes()
-  live outcomes = desk.notebook.entries.map(entry => entry.outcome())
+  // The list shows no notes, so it can leave out the cues. Typing then changes no outcome, and most
+  // lines are alike.
+  live answered = desk.notebook.entries.map(entry => Entry { ..entry, cue: Cue {} })
+  live outcomes = outcomes_of(@answered)
   live named = @outcomes.count(it => it is :named(_))
   live queried = @outcomes.count(it => it is :queried(_))
   live unfinished = @outcomes.count(it => it is :unfinished)
@@ -19,9 +22,12 @@ pub view Lines() {
       <button class="ghost small" disabled={@unfinished == 0} on.click={desk.turn_to_unfinished()}>
         <Icon name={icons.arrow_right}/>"Next unfinished"
       </button>
-      if @notes.size > 1 {
-        <button class="ghost small" on.click={desk.copy_note(@notes.join("\n\n* * *\n\n"))}>
-          <Icon name={icons.clipboard}/>"Copy {@notes.size} queries as one note"
+      if @queried > 1 {
+        <button
+          class="ghost small"
+          on.click={desk.copy_note(desk.notebook.notes().join("\n\n* * *\n\n"))}
+        >
+          <Icon name={icons.clipboard}/>"Copy {@queried} queries as one note"
         </button>
       }
       <button class="ghost small end" on.click={desk.clear_notebook()}>

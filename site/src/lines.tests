@@ -1,4 +1,4 @@
-import test_tabs { BrowserTab, css, open_tab, wait }
+import test_tabs { BrowserTab, browser_only, css, open_tab, wait }
 import ./pasting { add_script, open_line, read_notebook, sequel }
 import ./questions { listed }
 import ./reading { lighthouse }
@@ -198,4 +198,24 @@ test "undoing a clear keeps a script that another tab has added since" {
   add_script(other, "MARA: C")
   tab.click("Undo")
   for either in [tab, other] { expect either.texts(css(".words")) == ["A", "B", "C"] }
+}
+
+// The last of these 600 lines is queried, and every other even one is unfinished.
+fn fill_notebook(tab: BrowserTab) {
+  pages = List.filled_by(300, at => "PAGE {at + 1}\nIVO: Hello?\nMARA (thinking): Not {at + 1}.")
+  add_script(tab, pages.join("\n"))
+  open_line(tab, 600)
+  for key in ["c", "c"] { tab.press(key) }
+}
+
+test "with 600 lines, the list and the note keep up with her typing" {
+  set_time_limit(120s)
+  browser_only()
+  tab = open_tab("/")
+  fill_notebook(tab)
+  tab.type(css("#wording"), "End")
+  expect tab.texts(css(".counts")) == ["300 named, 1 queried, 299 unfinished"]
+  expect tab.texts(css(".lines li:nth-child(600) :is(h3, .speaker, .words, .result)"))
+    == ["Page 300", "MARA", "End", "Ask the writer"]
+  expect tab.has_text(css(".note"), "“End”")
 }

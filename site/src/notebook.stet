@@ -83,6 +83,15 @@ pub fn Entry.outcome(self) -> Outcome {
   :queried(draft_note(@cue, answers) else panic("some question tells any two treatments apart"))
 }
 
+// Each entry's outcome, which is worked out just once for all those that are alike.
+pub fn outcomes_of(entries: [Entry]) -> List<Outcome> {
+  var known = Map<Entry, Outcome>()
+  entries.map(entry => {
+    if not known.has(entry) { known[entry] = entry.outcome() }
+    known[entry]
+  })
+}
+
 // `open` is the position of the entry that's on the desk. Another tab may have changed the notebook
 // since this one drew it, so a change to a line says what she had `seen` there.
 pub type Notebook { pub readonly entries: List<Entry>, pub readonly open: Int = 0 }
@@ -135,7 +144,11 @@ pub fn Notebook.turn_to_blank(edit self) {
 // Goes to the next line that still has a question, wrapping round as far as the open one itself.
 pub fn Notebook.turn_to_unfinished(edit self) {
   claim @entries == old @entries
-  claim if @entries.any(is_unfinished) { is_unfinished(@entries[@open]) } else { @open == old @open }
+  claim if @entries.any(is_unfinished) {
+    is_unfinished(@entries[@open])
+  } else {
+    @open == old @open
+  }
 
   // It passes over none on the way.
   spec start = old @open

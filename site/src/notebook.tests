@@ -45,3 +45,8 @@ test "a script follows anything else, however little work is in it" {
     expect notebook == Notebook { entries: entries + [line("a"), line("b")], open: entries.size }
   }
 }
+
+test "outcomes that are shared are each line's own" (entries: List<Entry>) {
+  twice = entries + entries.reversed()
+  expect outcomes_of(twice) == twice.map(entry => entry.outcome())
+}
