@@ -53,8 +53,15 @@ h1, h2, p { margin: 0 }
 h1 { font-size: clamp(1.9rem, 2.9vw, 2.7rem); line-height: 1.2 }
 .lead { color: var(--faded); font-size: 1rem; font-style: italic }
 
+.masthead button { margin-top: 0.5rem; border: 1px solid var(--red); background: none; color: var(--red) }
+.masthead button:hover { background: var(--red); color: var(--slip) }
+
 /* This heading takes the focus only so that a screen reader follows the key. */
 #step { outline: 0 }
+
+/* Choosing a line goes back to the page's top, but on a phone the title would waste room. */
+#slip { scroll-margin-top: 25rem }
+#whole-step { scroll-margin-bottom: 0.75rem }
 
 @keyframes arrive { from { opacity: 0; translate: 0 0.4rem } }
 
@@ -62,6 +69,7 @@ h1 { font-size: clamp(1.9rem, 2.9vw, 2.7rem); line-height: 1.2 }
   .guide { grid-template-columns: 100%; gap: 0.8rem; align-content: start; padding: 1rem }
   .text-page { display: contents }
   .lines { order: 1 }
+  #slip { scroll-margin-top: 0.75rem }
   .lead { font-size: 0.9rem }
 }
 

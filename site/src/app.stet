@@ -15,15 +15,13 @@ view Page() {
 
   <main class="guide light" on.keydown={keyboard.press(event)}>
     <div class="text-page">
-      <header>
-        <div class="row">
-          <p class="running-head">"A field guide for letterers"</p>
-          <button class="small end" on.click={@is_pasting = true}>
-            <Icon name={icons.clipboard_paste}/>"Paste a script"
-          </button>
-        </div>
+      <header class="masthead">
+        <p class="running-head">"A field guide for letterers"</p>
         <h1>"Which Balloon Is This?"</h1>
         <p class="lead">"Type the line, then answer only what the script tells you."</p>
+        <button class="small" on.click={@is_pasting = true}>
+          <Icon name={icons.clipboard_paste}/>"Paste a script"
+        </button>
       </header>
       <Rescue/>
       <Slip/>

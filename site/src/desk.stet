@@ -75,12 +75,12 @@ pub fn start_new_line() {
 
 pub fn add_lines(added: [Entry]) {
   change_notebook(it => it.add(added))
-  reopen(none)
+  show_open_line()
 }
 
 pub fn turn_to(seen: Entry, seen_at: Int) {
   change_notebook(it => it.turn_to(seen, seen_at))
-  reopen(none)
+  show_open_line()
 }
 
 // It counts from the line that she sees, though another tab may have opened a different one.
@@ -91,7 +91,15 @@ pub fn turn_to_unfinished() {
     it.turn_to_unfinished()
   })
 
+  show_open_line()
+}
+
+// She may be far down the notebook. If the window can't show all of these, the later ones win.
+fn show_open_line() {
   reopen(none)
+  Window.scroll_to("slip")
+  Window.scroll_into_view("whole-step")
+  Window.scroll_into_view("step")
 }
 
 pub action remove_line(seen: Entry, seen_at: Int) {

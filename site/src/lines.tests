@@ -1,4 +1,4 @@
-import test_tabs { BrowserTab, browser_only, css, open_tab, wait }
+import test_tabs { BrowserTab, css, open_blank_tab, open_tab, wait }
 import ./pasting { add_script, open_line, read_notebook, sequel }
 import ./questions { listed }
 import ./reading { lighthouse }
@@ -210,12 +210,39 @@ fn fill_notebook(tab: BrowserTab) {
 
 test "with 600 lines, the list and the note keep up with her typing" {
   set_time_limit(120s)
-  browser_only()
   tab = open_tab("/")
   fill_notebook(tab)
   tab.type(css("#wording"), "End")
   expect tab.texts(css(".counts")) == ["300 named, 1 queried, 299 unfinished"]
-  expect tab.texts(css(".lines li:nth-child(600) :is(h3, .speaker, .words, .result)"))
-    == ["Page 300", "MARA", "End", "Ask the writer"]
+  expect tab.texts(css(".lines li:nth-child(n+599) :is(h3, .speaker, .words, .result)"))
+    == ["Page 300", "IVO", "Hello?", "Speech balloon", "MARA", "End", "Ask the writer"]
   expect tab.has_text(css(".note"), "“End”")
+}
+
+fn expect_in_view(tab: BrowserTab, selector: Str, height: Int) {
+  box = tab.bounding_box(css(selector))
+  expect box.y.round() >= 0.0 and (box.y + box.height).round() <= F64(height)
+}
+
+test "with 600 lines, choosing one brings its question or result into view, on a phone too" {
+  set_time_limit(120s)
+  (width, height) = each((1440, 900), (360, 740), (740, 360))
+  tab = open_blank_tab()
+  tab.resize(width, height)
+  tab.set_reduced_motion(true)
+  tab.visit("/")
+  fill_notebook(tab)
+
+  // The first of these is the line that's open already.
+  for (number, step) in [(600, ".verdict"), (599, ".verdict"), (400, ".asking"), (2, ".asking")] {
+    open_line(tab, number)
+    expect_in_view(tab, step, height)
+    if height == 900 { expect_in_view(tab, ".slip", height) }
+  }
+
+  tab.click("Next unfinished")
+  expect_in_view(tab, ".asking", height)
+  expect tab.value(css("#wording")) == "Not 2." and not tab.overflows_horizontally(css("html"))
+  add_script(tab, "IVO: Goodbye.")
+  expect_in_view(tab, ".verdict", height)
 }

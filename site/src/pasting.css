@@ -36,9 +36,9 @@ textarea {
 
 textarea, samp, .text { font: 0.88rem / 1.4 var(--typewriter); unicode-bidi: plaintext }
 
-.preview { overflow-y: auto; overflow-wrap: anywhere }
+.preview { overflow-y: auto; overflow-wrap: anywhere; font-size: 0.95rem }
 .found { padding-bottom: 0.3rem; border-bottom: 3px double var(--rule); font-style: italic }
-.no-balloons { padding: 0.6rem 0.5rem; border-bottom: 1px solid var(--rule); font-size: 0.95rem }
+.no-balloons { padding: 0.6rem 0.5rem; border-bottom: 1px solid var(--rule) }
 .no-balloons b { color: var(--red) }
 samp { display: block; margin-top: 0.4rem }
 

@@ -12,7 +12,7 @@
 .answered { border-bottom: 1px solid var(--rule); line-height: 2rem }
 .answered button { display: flex; width: 100%; align-items: baseline; line-height: inherit }
 .topic { flex: 0 0 4.8rem; color: var(--faded); font-style: italic; text-transform: capitalize }
-.reply { display: flex; flex-wrap: wrap; gap: 0 0.6rem; align-items: baseline; margin-right: 0.5rem }
+.reply { display: flex; flex-wrap: wrap; gap: 0 0.6rem; align-items: baseline }
 .mark { color: var(--red); font-size: 0.8rem; font-style: italic; line-height: 1.3rem }
 
 .change {

@@ -43,7 +43,7 @@ view Answered(answer: Answer) {
 }
 
 view Asking(question: Question) {
-  <li class="asking">
+  <li class="asking" id="whole-step">
     if supposition(question, desk.key.answers) is some(words) { <p class="supposing">{words}</p> }
     <h2 id="step" tabindex="-1">{question.prompt}</h2>
     <div class="choices" role="group" aria-labelledby="step">

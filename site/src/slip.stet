@@ -5,7 +5,7 @@ import ./desk
 import ./terms { answers_in }
 
 pub view Slip() {
-  <section class="slip" aria-label="From the script">
+  <section class="slip" id="slip" aria-label="From the script">
     <label>
       "Speaker"
       <input value={desk.cue.speaker} on.input={desk.set_cue(Cue { ..desk.cue, speaker: value })}/>

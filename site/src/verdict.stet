@@ -13,7 +13,7 @@ pub view Verdict() {
 }
 
 view Named(treatment: Treatment) {
-  <section class="verdict named">
+  <section class="verdict named" id="whole-step">
     <hgroup>
       <p class="running-head">"Identified · Figure {treatment.number()}"</p>
       <h2 id="step" tabindex="-1">{treatment.title}</h2>
@@ -28,7 +28,7 @@ view Named(treatment: Treatment) {
 }
 
 view Queried(note: Str) {
-  <section class="verdict open">
+  <section class="verdict open" id="whole-step">
     <header>
       <h2 id="step" tabindex="-1">"A query for the writer"</h2>
       <button class="primary small" on.click={desk.copy_note(note)}>
