@@ -46,11 +46,22 @@ pub fn Key.afresh(ready: [Answer], pinned: [Question] = []) -> Key {
   claim every answer in result.answers { ready.has(answer) }
   claim if next_question(result.answers) is some(question) { not is_answered(question, ready) }
   claim result.pinned == Question.all.filter(it => pinned.has(it) and is_answered(it, ready))
+  claim every answer in ready {
+    if pinned.has(answer.question()) { is_answered(answer.question(), result.answers) }
+  }
 
   first = Question.all.filter(it => pinned.has(it) and is_answered(it, ready))
   answers = first.map(question => answer_to(question, ready) else panic("it's answered"))
+  prove every answer in ready {
+    pinned.has(answer.question()) == first.has(answer.question())
+  }
+
   var key = Key { answers, pinned: first }
   while next_question(key.answers) is some(question) {
+    invariant every it in ready {
+      if pinned.has(it.question()) { is_answered(it.question(), key.answers) }
+    }
+
     answer = answer_to(question, ready) else break
     key = Key { ..key, answers: key.answers + [answer] }
   }

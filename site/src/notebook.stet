@@ -38,6 +38,13 @@ pub fn Entry.key(self) -> Key { Key.afresh(@answers, pinned: @pinned) }
 
 // The line, started afresh with the answers that its direction gives.
 pub fn Entry.directed(cue: Cue) -> Entry {
+  claim result.cue == cue
+
+  // All of them count at once, and nothing else does.
+  claim if answers_in(cue.direction) returns given and result.key() returns key {
+    every answer: Answer { key.answers.has(answer) == given.has(answer) }
+  }
+
   answers = answers_in(cue.direction)
   Entry { cue, answers, pinned: answers.map(answer => answer.question()), marked: answers }
 }

@@ -35,6 +35,10 @@ fn read_lines(lines: [Text]) -> List<Passage> {
 
   var passages = List<Passage>(), location = Location {}, at = 0
   while at < lines.size {
+    invariant 0 <= at <= lines.size
+    invariant passages.flat_map(passage => passage.lines)
+      == lines[..at].filter(line => is_visible(line))
+
     var end = at + 1
     if is_visible(lines[at]) {
       var kind = Kind.left_out
@@ -42,7 +46,13 @@ fn read_lines(lines: [Text]) -> List<Passage> {
         location = location.after(heading)
         kind = :heading
       } else if CueLine.read(lines[at]) is some(opening) {
-        while end < lines.size and carries_on(lines[end]) { end += 1 }
+        while end < lines.size and carries_on(lines[end]) {
+          invariant at < end <= lines.size
+          invariant lines[..end].filter(line => is_visible(line))
+            == lines[..at].filter(line => is_visible(line)) + lines[at..end]
+
+          end += 1
+        }
 
         kind = kind_of(opening, lines[at + 1..end], location)
       }

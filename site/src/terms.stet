@@ -34,6 +34,11 @@ pub fn answers_in(direction: Str) -> List<Answer> {
     }
   }
 
+  // So no question gets two answers.
+  claim every one in result {
+    every other in result { one == other or one.question() != other.question() }
+  }
+
   facts = facts_in(direction)
   Fact.all
     .filter(fact => facts.has(fact) and facts.all(it => it == fact or it.question != fact.question))
