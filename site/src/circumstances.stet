@@ -31,6 +31,8 @@ pub fn sum_up(scenes: [Scene], questions: [Question]) -> List<Circumstance> {
     }
 
     prove any it in branches { it.fact == meant.answer_to(first) }
+
+    // What was meant is on no other.
     prove every it in branches { meant.has(it.fact) == (it.fact == meant.answer_to(first)) }
 
     // That branch alone decides.
