@@ -152,8 +152,12 @@ fn forget_gestures() {
 }
 
 fn revise(revised: Entry) {
-  seen = @entry
-  change_notebook(it => it.revise(seen, revised))
+  (seen, seen_at, seen_count) = (@entry, @notebook.open, @notebook.entries.size)
+  change_notebook(it => {
+    // A script's lines can be alike. Only the position tells hers, unless a removal has moved it.
+    if it.entries.size >= seen_count { it.turn_to(seen, seen_at) }
+    it.revise(seen, revised)
+  })
 }
 
 fn move_to(next: Key) {

@@ -106,6 +106,20 @@ test "a tab that missed a removal still removes or opens the line that was click
   expect tab.value("The line") == "Four"
 }
 
+test "of two lines that are alike, a tab that missed a turn or a removal changes the one it shows" {
+  tab = open_tab("/")
+  save_unheard(tab, ["Well?", "No", "No"], 2)
+  tab.reload()
+  save_unheard(tab, ["Well?", "No", "No"], each(0, 1))
+  tab.press_in("The line", "w")
+  expect tab.texts(css(".words")) == ["Well?", "No", "Now"]
+  save_unheard(tab, ["Well?", "No", "No"], 1)
+  tab.reload()
+  save_unheard(tab, ["No", "No"], 0)
+  tab.press_in("The line", "w")
+  expect tab.texts(css(".words")) == ["Now", "No"]
+}
+
 test "if two tabs reword one line, both wordings are kept" {
   tab = open_tab("/")
   save_unheard(tab, ["One"], 0)
