@@ -72,12 +72,15 @@ is tested.
 
 **Changing an earlier answer is the same as starting afresh with it.** Later answers are kept for as
 long as a fresh start would ask for them. The key stops at the first new question, and forgets the
-rest. It's proved that it holds only answers that a fresh start would have asked for, and that the
-same answers give the same key however they were reached.
+rest. It's proved that, after any from the direction, it holds only answers that a fresh start would
+have asked for. It's also proved that the same answers give the same key however they were reached,
+if the direction answered the same questions.
 
-**A direction's answers are never forgotten because another answer changed.** They're listed first,
-in the key's order, and marked. One that you change keeps its place and loses its mark. Back and
-Start again remove them like any others. The rules above and below hold wherever answers came from.
+**A direction's answers are never forgotten because another answer changed.** That's proved. So is
+that they all count at once, come first in the key's order, and keep their places if you change them,
+and that parts which disagree give no answer to that question. Finding the terms in a direction is
+only tested, as are the marks and saving all this. An answer that you change loses its mark, and
+Back and Start again remove them like any others. The other rules hold wherever answers came from.
 
 **The note asks only what would settle the choice.**
 
@@ -125,11 +128,16 @@ adds just that line, and only tested that it returns to its old place. The brows
 lock, so if two tabs save within a few milliseconds, one change can still be lost. That the notebook
 outlasts a crash of the browser was checked by hand.
 
-**Nothing pasted is silently lost or altered.** Each text line that isn't blank belongs to exactly
-one balloon, or is shown as a heading or as left out. Wording is the script's own, in order.
+**Nothing pasted is silently lost or altered.** It's proved that each text line that isn't blank is
+in exactly one balloon, heading or left-out passage, unchanged and in order. It's proved that a
+balloon's wording is all that follows its cue's colon and the white space after that, and then its
+other lines. Cutting the text into trimmed lines, telling what each one is, finding that colon,
+filling in Where and passing the balloons to the notebook are only tested.
 
-**Adding a script or undoing a clear never overwrites your work,** even from another tab. Only a
-lone blank line or a lone untouched sample is replaced.
+**Adding a script or undoing a clear never overwrites your work,** even from another tab. It's proved
+that a script's lines follow all that the notebook has, and replace only a lone blank line or a lone
+untouched sample. It's proved that Undo puts every cleared line back, before any written since. That
+both act on the newest saved notebook is only tested, and the lack of a lock applies here too.
 
 **An unreadable notebook is reported.** A notice offers the stored text, exactly as it is, as a
 file. It stays until you dismiss it or leave the page. You can work meanwhile, and your first change
@@ -167,19 +175,35 @@ tested, with a small, strict reader of the tests' own.
 - In a balloon and its file, a vertical tab or a form feed is a space, and any other character that
   XML forbids is the replacement mark, U+FFFD. The notebook and the note keep what you typed.
 - Tabs share the notebook, and show the same line.
+- The notebook's list, counts and buttons show once it has two lines. A line with no Where is headed
+  "No page or panel" if it follows one that has one.
+- A script replaces a blank line only if nothing at all has been typed or answered on it.
+- Each script starts with no page or panel, and with the plain speech box ticked.
+- A spread needs "Pages" and a dash, so "Page 6-7" is page 6, and "Pages 6 and 7" isn't a heading.
+  "Twenty two" is read as "twenty-two".
+- Only the very names SFX, CAP and CAPTION are special, so "SFX 2" is a speaker. Empty parentheses
+  are no direction.
+- A direction may be typed with its parentheses. Choosing a marked answer again keeps its mark.
+- Clear notebook clears all that's saved, whichever tab wrote it. Its Undo stays until you dismiss it,
+  reload or leave the page.
 
 ## The code, in site/src
 
 | For | Files |
 |-|-|
-| The key | script, house_style (the table that all else follows), evidence, key, seating |
+| The key | script, house_style (the table that all else follows), evidence, key, terms, seating |
+| Reading a script | headings, cue_line, reading |
 | The note and the notebook | cue, circumstances, query, notebook, gaps |
 | Lettering | alphabet, pen, stacking, direction, lettering, svg_text |
 | Balloons | geometry, edges, tails, panel, enclosing, balloon |
 | Each treatment's look and description | specimen, ink, field_notes |
 | State and actions | desk, keyboard, saving, rescue |
-| Views | app, slip, questions, verdict, account, lines, plate, closer_look, drawing, ornaments, scenery |
+| Views | app, slip, questions, verdict, account, lines, pasting, plate, closer_look, drawing, ornaments, scenery |
 
 It uses Stet's look, dialog, toasts, shortcuts and icons. It leaves extra/data_table, since the
-notebook is a short list of buttons with nothing to sort, and extra/undo, since Back just takes off
-the last answer. It leaves unicode/wrapping, which fills rows to one width and collapses spaces.
+notebook and the preview are lists in the script's order, with nothing to sort. It leaves extra/undo,
+since Back just takes off the last answer, and undoing a clear has to keep what came after. It
+leaves unicode/wrapping, which fills rows to one width and collapses spaces.
+
+Timed by hand, a keystroke takes about 40 ms with one line in the notebook, and 55 ms with 600. The
+list draws every row, since `row_height` saved only 5 ms, and would hide rows from Find on a phone.
