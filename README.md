@@ -9,13 +9,14 @@ written in Stet, whose pages are experimental, and has only been tried in Chromi
    answers that its direction gives. Typing a direction changes no answer.
 2. Answer up to five questions, by clicking or by typing an answer's letter. Specimens drop away as
    they're ruled out. Click one for a closer look, or click an earlier answer to change it.
+   **The rest is ordinary**, or typing O, gives the ordinary answer to every question that's left.
 3. If one is left, it's named, and you can save it as an SVG file. If "The script doesn't say" left
    several, copy the note, and change those answers when the writer replies.
 4. **Next line** starts another. Your lines stay in a notebook in this browser, and their queries
    can be copied as one note.
 5. **Paste a script** previews a whole script, and adds its balloons to the notebook. **Next
-   unfinished** goes round those that still have a question. **Clear notebook** leaves one blank
-   line, and can be undone.
+   unfinished** goes round those that still have a question, and is offered beside a finished line's
+   result too. **Clear notebook** leaves one blank line, and can be undone.
 
 ```sh
 stet run --watch    # serves the page, and needs Node 22.15 or later
@@ -81,6 +82,13 @@ that they all count at once, come first in the key's order, and keep their place
 and that parts which disagree give no answer to that question. Finding the terms in a direction is
 only tested, as are the marks and saving all this. An answer that you change loses its mark, and
 Back and Start again remove them like any others. The other rules hold wherever answers came from.
+
+**The rest is ordinary only adds answers.** It goes on through the key from the answers listed, and
+answers each question that comes up with Spoken aloud, In the panel, Through the open air, In an
+ordinary voice or Nobody hears it. These are yours, with no mark. It never changes a listed answer,
+its mark or another line, and what it shows beforehand is what you get. It's offered whenever the key
+has a new question, but not while you're changing an earlier answer. It doesn't read the Direction
+field.
 
 **The note asks only what would settle the choice.**
 
@@ -184,6 +192,9 @@ tested, with a small, strict reader of the tests' own.
 - Only the very names SFX, CAP and CAPTION are special, so "SFX 2" is a speaker. Empty parentheses
   are no direction.
 - A direction may be typed with its parentheses. Choosing a marked answer again keeps its mark.
+- The rest is ordinary keeps "The script doesn't say", like any listed answer. If that leaves several
+  treatments, the button shows how many, as an answer does, and leads to the note.
+- Next unfinished is offered beside a name or a note, in a window of any size.
 - Clear notebook clears all that's saved, whichever tab wrote it. Its Undo stays until you dismiss it,
   reload or leave the page.
 
