@@ -1,7 +1,7 @@
 // The key, which asks one question at a time and skips those that couldn't change the result.
 import ./evidence { Answer, is_possible, matters }
 import ./house_style { Treatment }
-import ./script { Question }
+import ./script { Question, plain_scene }
 
 // The `pinned` questions are those that the direction answered before the key asked anything.
 pub type Key { pub readonly answers: List<Answer>, pub readonly pinned: List<Question> }
@@ -93,6 +93,16 @@ pub fn Key.answering(self, answer: Answer) -> Key {
 
   others = @answers.filter(other => other.question() != answer.question())
   Key.afresh(others + [answer], pinned: @pinned)
+}
+
+// Goes on through the key, and gives the ordinary answer to each question that comes up.
+pub fn Key.with_ordinary_rest(self) -> Key {
+  var key = self
+  while next_question(key.answers) is some(question) {
+    key = Key { ..key, answers: key.answers + [:known(plain_scene.answer_to(question))] }
+  }
+
+  key
 }
 
 pub fn Key.without_last(self) -> Key {

@@ -77,3 +77,42 @@ test "whatever is pinned, a change is a fresh start, and an unknown eliminates n
   after = possible(key.answering(:unknown(question)).answers)
   expect possible(key.answers).all(treatment => after.has(treatment))
 }
+
+test "the ordinary rest answers only the questions that come up" {
+  expect walk([]).with_ordinary_rest().answers
+    == [:known(:spoken), :known(:in_panel), :known(:air), :known(:ordinary)]
+  expect walk([:known(:thought)]).with_ordinary_rest().answers
+    == [:known(:thought), :known(:in_panel), :known(:unheard)]
+  expect walk([], first: faint_and_off).with_ordinary_rest().answers
+    == [:known(:off_panel), :known(:faint), :known(:spoken), :known(:air)]
+  expect walk([:known(:narrated)]).with_ordinary_rest().answers == [:known(:narrated)]
+}
+
+test "the ordinary rest leaves open what the script doesn't say" {
+  key = walk([:unknown(:voice)]).with_ordinary_rest()
+  expect key.answers
+    == [:unknown(:voice), :known(:in_panel), :known(:air), :known(:ordinary), :known(:unheard)]
+  expect possible(key.answers) == [:speech, :cloud, :caption]
+}
+
+// This is written out apart from plain_scene, so that each checks the other.
+table ordinary_answer(question: Question) -> Answer {
+  :voice    => :known(:spoken)
+  :place    => :known(:in_panel)
+  :route    => :known(:air)
+  :delivery => :known(:ordinary)
+  :audience => :known(:unheard)
+}
+
+test "the ordinary rest is the same as giving those answers one by one" (
+  first: List<Answer>,
+  moves: List<Answer>,
+) {
+  start = walk(moves, first: first)
+  var by_hand = start
+  while next_question(by_hand.answers) is some(question) {
+    by_hand = by_hand.answering(ordinary_answer(question))
+  }
+
+  expect start.with_ordinary_rest() == by_hand
+}
