@@ -17,7 +17,7 @@ test "a thought cloud has its thinker, and a distant voice has nobody" {
 
 test "each answer says what it would leave, and then leaves that" {
   tab = open_tab("/")
-  expect tab.texts(css(".outcome")) == ["10 left", "3 left", "Caption", "14 left"]
+  expect tab.texts(css(".choice .outcome")) == ["10 left", "3 left", "Caption", "14 left"]
   tab.click("Thought")
   expect tab.count(css(".standing")) == 3
   expect tab.is_focused(css("h2", text: "Is the speaker in the panel?"))

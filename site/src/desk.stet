@@ -2,10 +2,10 @@
 import storage
 import widgets/toasts
 import ./cue { Cue }
-import ./evidence { Answer, possible }
+import ./evidence { possible }
 import ./gaps { Gaps }
 import ./house_style { Treatment }
-import ./key { Key, next_question }
+import ./key { Key, Move, next_question }
 import ./lettering { Row, letter }
 import ./notebook { Entry, Notebook, sample }
 import ./rescue
@@ -27,13 +27,13 @@ pub live key = @entry.key()
 // An earlier question whose answer she's thinking of changing.
 pub var reopened: Question? = none
 
-// The answer under her pointer. The plate fades whatever it would rule out.
-var considered: Answer? = none
+// The move under her pointer. The plate fades whatever it would rule out.
+var considered: Move? = none
 
 var gaps = Gaps()
 
 pub live remaining = possible(@key.answers)
-pub live would_remain = if @considered is some(answer) { left_by(answer) } else { @remaining }
+pub live would_remain = if @considered is some(move) { left_by(move) } else { @remaining }
 pub live asking = if @reopened is none { next_question(@key.answers) } else { @reopened }
 
 live shown_wording: Text = if @cue.has_words() { @cue.wording } else { "Your words go here." }
@@ -46,11 +46,11 @@ pub fn rows_for(treatment: Treatment) -> List<Row> {
 
 pub fn set_cue(typed: Cue) { revise(Entry { ..@entry, cue: typed }) }
 
-pub fn left_by(answer: Answer) -> List<Treatment> { possible(@key.answering(answer).answers) }
+pub fn left_by(move: Move) -> List<Treatment> { possible(@key.after(move).answers) }
 
-pub fn consider(answer: Answer?) { @considered = answer }
+pub fn consider(move: Move?) { @considered = move }
 
-pub fn give(answer: Answer) { move_to(@key.answering(answer)) }
+pub fn make(move: Move) { move_to(@key.after(move)) }
 
 pub fn step_back() { move_to(@key.without_last()) }
 

@@ -175,3 +175,22 @@ test "songs that were saved when there were twelve treatments show what they now
   expect tab.texts(css(".standing .name")) == ["Song balloon", "Off-panel song"]
   expect tab.count(css(".given")) == 4 and tab.count(css(".rescue")) == 0
 }
+
+test "in a tab that missed a turn, The rest is ordinary finishes just the line that it shows" {
+  tab = open_tab("/")
+  save_unheard(tab, ["No", "No"], 1)
+  tab.reload()
+  save_unheard(tab, ["No", "No", "Three"], each(0, 2))
+  tab.click("The rest is ordinary")
+  expect tab.texts(css(".result")) == ["Unfinished", "Speech balloon", "Unfinished"]
+}
+
+test "The rest is ordinary doesn't write over an answer that another tab has just given" {
+  tab = open_tab("/")
+  save_unheard(tab, ["One"], 0)
+  tab.reload()
+  narrated = `{"entries":[{"cue":{"wording":"One"},"answers":[{"known":"narrated"}]}],"open":0}`
+  tab.store(:unsent, "notebook", narrated, is_heard: false)
+  tab.click("The rest is ordinary")
+  expect tab.texts(css(".words, .result")) == ["One", "Caption", "One", "Speech balloon"]
+}

@@ -105,6 +105,16 @@ pub fn Key.with_ordinary_rest(self) -> Key {
   key
 }
 
+// What she can do with a question. Showing a move's outcome and making it both go through `after`.
+pub type Move = answer(Answer) | ordinary_rest
+
+pub fn Key.after(self, move: Move) -> Key {
+  match move {
+    :answer(answer) => @answering(answer)
+    :ordinary_rest => @with_ordinary_rest()
+  }
+}
+
 pub fn Key.without_last(self) -> Key {
   count = max(@answers.size - 1, 0)
   Key { answers: @answers[..count], pinned: @pinned[..min(count, @pinned.size)] }

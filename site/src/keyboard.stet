@@ -18,5 +18,5 @@ pub fn press(event: KeyEvent) {
     shortcuts.Command { id: answers[at], label: answers[at].label(), keys: letters[at] }
   })
 
-  if @listener.press(event, commands) is some(answer) { desk.give(answer) }
+  if @listener.press(event, commands) is some(answer) { desk.make(:answer(answer)) }
 }

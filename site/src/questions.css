@@ -67,3 +67,21 @@
 .choice.unknown { border: 1px dashed var(--blue); background: none }
 .choice:hover, .choice[aria-current="true"] { border-color: currentColor; background: var(--slip) }
 .choice[aria-current="true"] { font-weight: bold }
+
+/* It has no box and no row of dots, so that it isn't taken for one more answer. */
+.short-cut {
+  display: flex;
+  flex-wrap: wrap;
+  gap: 0 0.5rem;
+  align-items: center;
+  width: auto;
+  margin: 0.2rem 0 0 auto;
+  padding: 0.5rem 0.75rem;
+  background: none;
+  color: var(--red);
+  font-size: 0.95rem;
+}
+
+.invitation { font-style: italic; text-decoration: underline; text-underline-offset: 0.2em }
+.short-cut:hover { color: var(--ink) }
+.short-cut .outcome::before { content: "→ " }

@@ -2,6 +2,7 @@
 import icons { Icon }
 import ./desk
 import ./evidence { Answer, choices }
+import ./key { Move }
 import ./query { supposition }
 import ./script { Question }
 
@@ -49,26 +50,45 @@ view Asking(question: Question) {
     <div class="choices" role="group" aria-labelledby="step">
       for at, answer in choices(question) key at { <Choice answer={answer}/> }
     </div>
+    if desk.reopened is none { <OrdinaryRest/> }
   </li>
 }
 
 view Choice(answer: Answer) {
-  live left = desk.left_by(answer)
+  <MoveButton
+    move={:answer(answer)}
+    class="choice"
+    class.unknown={answer is :unknown(_)}
+    aria-label={answer.label()}
+    aria-current={desk.key.answers.has(answer)}
+  >
+    {answer.label()}
+  </MoveButton>
+}
+
+view OrdinaryRest() {
+  <MoveButton move={:ordinary_rest} class="short-cut" aria-label="The rest is ordinary">
+    <Icon name={icons.fast_forward}/>
+    <span class="invitation">"The rest is ordinary"</span>
+  </MoveButton>
+}
+
+// It says where its move leads, and has the plate show that while she points at it.
+view MoveButton(move: Move, children: view(), ...button) {
+  live left = desk.left_by(move)
   live outcome = if @left is [only] { "{only.title}" } else { "{@left.size} left" }
 
   <button
-    class="plain choice"
-    class.unknown={answer is :unknown(_)}
-    aria-label={answer.label()}
+    class="plain"
     aria-description={@outcome}
-    aria-current={desk.key.answers.has(answer)}
-    on.click={desk.give(answer)}
-    on.pointermove={if not event.touch { desk.consider(answer) }}
+    on.click={desk.make(move)}
+    on.pointermove={if not event.touch { desk.consider(move) }}
     on.pointerleave={desk.consider(none)}
-    on.focus={desk.consider(answer)}
+    on.focus={desk.consider(move)}
     on.blur={desk.consider(none)}
+    ...
   >
-    {answer.label()}
+    children()
     <span class="outcome">{@outcome}</span>
   </button>
 }

@@ -1,5 +1,6 @@
-// Answers that come from a line's direction.
+// Answers that come from a line's direction, or from The rest is ordinary.
 import test_tabs { BrowserTab, css, open_tab }
+import ./pasting { add_script, read_notebook }
 
 with test_tabs
 
@@ -89,4 +90,107 @@ test "a line that was saved before directions gave answers opens as it was" {
   expect listed(tab) == "Spoken aloud" and tab.count(css(".rescue")) == 0
   expect tab.texts(css("#step, .tally"))
     == ["Is the speaker in the panel?", "10 of 14 still possible"]
+}
+
+pub const rest = "The rest is ordinary"
+
+pub const page_two = """
+  PAGE TWO
+  JONAS (OFF): Mara?
+  MARA (whisper): In here.
+  MARA (thought): He sounds scared.
+  JONAS (CONT'D): Say something!
+  MARA (thinking, off): Not yet.
+  GUARD (radio): Report.
+  """
+
+// Where the short cut says that it leads, if it's offered.
+pub fn promised(tab: BrowserTab) -> List<Text> { tab.texts(css(".short-cut .outcome")) }
+
+test "The rest is ordinary shows its balloon beforehand, and Back takes off one of its answers" {
+  tab = open_tab("/")
+  tab.click("Next line")
+  tab.type("The line", "Hello.")
+  expect promised(tab) == ["Speech balloon"]
+  expect tab.attribute(rest, "aria-description") == "Speech balloon"
+  tab.hover(rest)
+  expect tab.count(css(".doubtful")) == 13 and listed(tab) == ""
+  expect tab.texts(css(".standing:not(.doubtful) .name")) == ["Speech balloon"]
+  tab.hover(css("h1"))
+  expect tab.count(css(".doubtful")) == 0
+  tab.click(rest)
+  expect listed(tab) == "Spoken aloud; In the panel; Through the open air; In an ordinary voice"
+  expect tab.texts(css("#step")) == ["Speech balloon"] and not tab.is_visible(rest)
+  tab.click("Back")
+  expect listed(tab) == "Spoken aloud; In the panel; Through the open air"
+  expect tab.texts(css(".tally")) == ["4 of 14 still possible"] and tab.is_visible(rest)
+  expect tab.count(css(".doubtful")) == 0
+}
+
+test "The rest is ordinary keeps a direction's answer and its mark, and stays on the line" {
+  tab = open_tab("/")
+  add_script(tab, page_two)
+  expect tab.texts(css(".counts")) == ["1 named, 0 queried, 5 unfinished"]
+  tab.click(rest)
+  for is_reloaded in [false, true] {
+    if is_reloaded { tab.reload() }
+    expect listed(tab)
+      == "Out of the panel*; Spoken aloud; Through the open air; In an ordinary voice"
+    expect tab.texts(css("#step")) == ["Off-panel balloon"] and tab.value("The line") == "Mara?"
+    expect tab.texts(css(".counts")) == ["2 named, 0 queried, 4 unfinished"]
+  }
+}
+
+test "a page is finished with Next unfinished and The rest is ordinary" {
+  tab = open_tab("/")
+  add_script(tab, page_two)
+  tab.click(rest)
+  for name in ["Whisper", "Thought cloud", "Speech balloon", "Inner-voice box"] {
+    tab.click("Next unfinished")
+    expect promised(tab) == [name]
+    tab.click(rest)
+    expect tab.texts(css("#step")) == [name]
+  }
+
+  expect tab.texts(css(".counts")) == ["6 named, 0 queried, 0 unfinished"]
+  expect read_notebook(tab) == [
+    "Page 2|JONAS|OFF|Mara?|Out of the panel*; Spoken aloud; Through the open air; In an ordinary voice",
+    "Page 2|MARA|whisper|In here.|Spoken aloud*; Faint or whispered*; In the panel; Through the open air",
+    "Page 2|MARA|thought|He sounds scared.|Thought*; In the panel; Nobody hears it",
+    "Page 2|JONAS|CONT'D|Say something!|Spoken aloud; In the panel; Through the open air; In an ordinary voice",
+    "Page 2|MARA|thinking, off|Not yet.|Thought*; Out of the panel*; Nobody hears it",
+    "Page 2|GUARD|radio|Report.|Spoken aloud*; Over a radio or phone*",
+  ]
+  expect tab.texts(css("#step")) == ["Radio balloon"] and not tab.is_visible(rest)
+}
+
+test "the ordinary answers are kept or forgotten like any others, when an earlier one changes" {
+  tab = open_tab("/")
+  for label in ["Next line", "Thought", rest] { tab.click(label) }
+  expect listed(tab) == "Thought; In the panel; Nobody hears it"
+  expect tab.texts(css("#step")) == ["Thought cloud"]
+  for label in ["Change voice: Thought", "Spoken aloud"] { tab.click(label) }
+  expect listed(tab) == "Spoken aloud; In the panel" and promised(tab) == ["Speech balloon"]
+  expect tab.texts(css("#step, .tally"))
+    == ["Does it come through a wall or a radio?", "6 of 14 still possible"]
+}
+
+test "The rest is ordinary doesn't read the Direction field" {
+  tab = open_tab("/")
+  expect tab.value("Direction") == "off, faint" and promised(tab) == ["Speech balloon"]
+  tab.click(rest)
+  expect tab.texts(css("#step")) == ["Speech balloon"]
+}
+
+test "after an unknown, The rest is ordinary says how many it leaves, and leads to the note" {
+  tab = open_tab("/")
+  for label in ["Spoken aloud", unknown] { tab.click(label) }
+  expect promised(tab) == ["2 left"]
+  tab.hover(rest)
+  both: List<Text> = ["Speech balloon", "Off-panel balloon"]
+  expect tab.texts(css(".standing:not(.doubtful) .name")) == both
+  for label in [rest, "Copy note"] { tab.click(label) }
+  expect listed(tab) == "Spoken aloud; {unknown}; Through the open air; In an ordinary voice"
+  expect tab.texts(css(".standing .name")) == both
+  expect (tab.copied() else "").lines()[4..] == ["Is Mara in the panel or out of it?"]
 }
