@@ -1,7 +1,8 @@
-// Each answer can be given by typing the letter that's printed beside it.
+// Each move can be made by typing the letter that's printed beside it.
 import widgets/shortcuts
 import ./desk
 import ./evidence { choices }
+import ./key { Move }
 
 const letters: List<shortcuts.Keys> = ["a", "b", "c", "d", "e"]
 
@@ -14,9 +15,21 @@ pub fn press(event: KeyEvent) {
   // A key that's held down would answer every question in turn.
   if event.repeat { return }
   answers = choices(question)
-  commands = List.filled_by(answers.size, at => {
-    shortcuts.Command { id: answers[at], label: answers[at].label(), keys: letters[at] }
+  var commands = List.filled_by(answers.size, at => {
+    shortcuts.Command {
+      id: Move.answer(answers[at]),
+      label: answers[at].label(),
+      keys: letters[at],
+    }
   })
 
-  if @listener.press(event, commands) is some(answer) { desk.make(:answer(answer)) }
+  if desk.reopened is none {
+    commands.push(shortcuts.Command {
+      id: :ordinary_rest,
+      label: "The rest is ordinary",
+      keys: "o",
+    })
+  }
+
+  if @listener.press(event, commands) is some(move) { desk.make(move) }
 }

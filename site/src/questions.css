@@ -74,9 +74,10 @@
   flex-wrap: wrap;
   gap: 0 0.5rem;
   align-items: center;
+  justify-content: start;
   width: auto;
-  margin: 0.2rem 0 0 auto;
-  padding: 0.5rem 0.75rem;
+  margin: 0.2rem 0 0 -1.9rem;
+  padding: 0.5rem 0.3rem;
   background: none;
   color: var(--red);
   font-size: 0.95rem;
@@ -84,4 +85,10 @@
 
 .invitation { font-style: italic; text-decoration: underline; text-underline-offset: 0.2em }
 .short-cut:hover { color: var(--ink) }
-.short-cut .outcome::before { content: "→ " }
+
+.short-cut kbd {
+  border-color: var(--rule);
+  background: var(--slip);
+  color: inherit;
+  font: italic 1em / 1.1 var(--font-sans);
+}

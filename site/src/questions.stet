@@ -67,9 +67,15 @@ view Choice(answer: Answer) {
 }
 
 view OrdinaryRest() {
-  <MoveButton move={:ordinary_rest} class="short-cut" aria-label="The rest is ordinary">
-    <Icon name={icons.fast_forward}/>
+  <MoveButton
+    move={:ordinary_rest}
+    class="short-cut"
+    aria-label="The rest is ordinary"
+    aria-keyshortcuts="O"
+  >
+    <kbd>"o"</kbd>
     <span class="invitation">"The rest is ordinary"</span>
+    <Icon name={icons.fast_forward}/>
   </MoveButton>
 }
 
