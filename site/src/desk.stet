@@ -7,7 +7,7 @@ import ./gaps { Gaps }
 import ./house_style { Treatment }
 import ./key { Key, Move, next_question }
 import ./lettering { Row, letter }
-import ./notebook { Entry, Notebook, sample }
+import ./notebook { Entry, Notebook, outcomes_of, sample }
 import ./rescue
 import ./script { Question }
 import ./specimen { slant_of }
@@ -23,6 +23,12 @@ pub live notebook = @saved.value
 pub live entry = @notebook.entries[@notebook.open]
 pub live cue = @entry.cue
 pub live key = @entry.key()
+
+// These aren't used for their notes, so they can leave out the cues. Typing then changes no
+// outcome, and most lines are alike.
+live answered = @notebook.entries.map(it => Entry { ..it, cue: Cue {} })
+pub live outcomes = outcomes_of(@answered)
+pub live unfinished = @outcomes.count(it => it is :unfinished)
 
 // An earlier question whose answer she's thinking of changing.
 pub var reopened: Question? = none

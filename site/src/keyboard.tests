@@ -1,5 +1,5 @@
 import test_tabs { css, open_tab }
-import ./questions { listed, promised, rest }
+import ./questions { listed, promised, short_cut }
 
 with test_tabs
 
@@ -29,9 +29,9 @@ test "O presses The rest is ordinary, but not while she's changing an earlier an
   tab.click("Change voice: Spoken aloud")
   before = tab.screen()
   tab.press("o")
-  expect not tab.is_visible(rest) and tab.screen() == before
+  expect not tab.is_visible(short_cut) and tab.screen() == before
   tab.press("escape")
-  expect tab.is_visible(rest) and listed(tab) == "Spoken aloud; Out of the panel"
+  expect tab.is_visible(short_cut) and listed(tab) == "Spoken aloud; Out of the panel"
   tab.press("o")
   expect tab.texts(css("#step")) == ["Off-panel balloon"]
 }

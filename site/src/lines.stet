@@ -1,25 +1,23 @@
 // The notebook's list of lines.
 import icons { Icon }
-import ./cue { Cue }
 import ./desk
-import ./notebook { Entry, Outcome, outcomes_of }
+import ./notebook { Entry, Outcome }
 
 pub view Lines() {
-  // The list shows no notes, so it can leave out the cues. Typing then changes no outcome, and most
-  // lines are alike.
-  live answered = desk.notebook.entries.map(entry => Entry { ..entry, cue: Cue {} })
-  live outcomes = outcomes_of(@answered)
-  live named = @outcomes.count(it => it is :named(_))
-  live queried = @outcomes.count(it => it is :queried(_))
-  live unfinished = @outcomes.count(it => it is :unfinished)
+  live named = desk.outcomes.count(it => it is :named(_))
+  live queried = desk.outcomes.count(it => it is :queried(_))
 
   <section class="lines" aria-label="Notebook">
     <header>
       <h2 class="running-head">"Your notebook"</h2>
-      <p class="counts">"{@named} named, {@queried} queried, {@unfinished} unfinished"</p>
+      <p class="counts">"{@named} named, {@queried} queried, {desk.unfinished} unfinished"</p>
     </header>
     <div class="row tools">
-      <button class="ghost small" disabled={@unfinished == 0} on.click={desk.turn_to_unfinished()}>
+      <button
+        class="ghost small"
+        disabled={desk.unfinished == 0}
+        on.click={desk.turn_to_unfinished()}
+      >
         <Icon name={icons.arrow_right}/>"Next unfinished"
       </button>
       if @queried > 1 {
@@ -39,7 +37,7 @@ pub view Lines() {
         <Line
           at={at}
           entry={entry}
-          outcome={@outcomes[at]}
+          outcome={desk.outcomes[at]}
           heading={desk.notebook.heading_over(at)}
         />
       }

@@ -1,6 +1,6 @@
 import test_tabs { BrowserTab, css, open_blank_tab, open_tab, wait }
 import ./pasting { add_script, open_line, read_notebook, sequel }
-import ./questions { listed }
+import ./questions { listed, page_two, short_cut }
 import ./reading { lighthouse }
 
 with test_tabs
@@ -137,7 +137,7 @@ test "Next unfinished opens Mara's line, whose query and marks outlast a reload"
   tab = open_tab("/")
   add_script(tab, lighthouse)
   expect tab.texts(css(".counts")) == ["3 named, 0 queried, 1 unfinished"]
-  tab.click("Next unfinished")
+  tab.click(css(".lines button", text: "Next unfinished"))
   expect listed(tab) == "Out of the panel*; Faint or whispered*"
   six = tab.texts(css(".standing .name"))
   expect six.join(", ")
@@ -164,7 +164,7 @@ test "Next unfinished wraps round" {
   add_script(tab, "{lighthouse}\n{sequel}")
   open_line(tab, 4)
   for speaker in ["ÉLODIE", "MARA", "ÉLODIE"] {
-    tab.click("Next unfinished")
+    tab.click(css(".lines button", text: "Next unfinished"))
     expect tab.value("Speaker") == speaker
   }
 }
@@ -240,9 +240,73 @@ test "with 600 lines, choosing one brings its question or result into view, on a
     if height == 900 { expect_in_view(tab, ".slip", height) }
   }
 
-  tab.click("Next unfinished")
+  tab.click(css(".lines button", text: "Next unfinished"))
   expect_in_view(tab, ".asking", height)
   expect tab.value(css("#wording")) == "Not 2." and not tab.overflows_horizontally(css("html"))
   add_script(tab, "IVO: Goodbye.")
   expect_in_view(tab, ".verdict", height)
+}
+
+const next_by_result = ".verdict .next"
+
+test "Next unfinished is beside a name or a note, for as long as another line is unfinished" {
+  tab = open_tab("/")
+  tab.click(short_cut)
+  expect tab.count(css(next_by_result)) == 0
+  add_script(tab, "MARA (thought): One.\nMARA (off): Two.\nMARA (off): Three.")
+  expect tab.count(css(next_by_result)) == 0
+  for label in [unknown, short_cut] { tab.click(label) }
+  expect tab.texts(css("#step, {next_by_result}")) == ["A query for the writer", "Next unfinished"]
+  tab.click(css(next_by_result))
+  expect tab.value("The line") == "Two." and tab.is_focused(css("#step"))
+  tab.click("Neither: it’s narration")
+  expect tab.texts(css("#step, {next_by_result}")) == ["Caption", "Next unfinished"]
+  tab.click(css(next_by_result))
+  expect tab.value("The line") == "Three."
+  tab.click(short_cut)
+  expect tab.texts(css("#step, {next_by_result}")) == ["Off-panel balloon"]
+}
+
+fn open_phone(width: Int, height: Int, script: Str) -> BrowserTab {
+  tab = open_blank_tab()
+  tab.resize(width, height)
+  tab.set_reduced_motion(true)
+  tab.visit("/")
+  add_script(tab, script)
+  tab
+}
+
+test "on a phone she can go from line to line without scrolling" {
+  set_time_limit(120s)
+  (width, height) = each((390, 844), (320, 480), (740, 360))
+  tab = open_phone(width, height, "{page_two}\nIVO (angry): Go.\nIVO (angry): Now.")
+  steps = [
+    ("Off-panel balloon", "In here."),
+    ("Whisper", "He sounds scared."),
+    ("Thought cloud", "Say something!"),
+    ("Speech balloon", "Not yet."),
+    ("Inner-voice box", "Go."),
+    ("Speech balloon", "Now."),
+  ]
+
+  for (name, next_wording) in steps {
+    tab.click(short_cut)
+    expect tab.texts(css("#step")) == [name]
+    for selector in ["#step", next_by_result] { expect_in_view(tab, selector, height) }
+
+    tab.click(css(next_by_result))
+    expect tab.value(css("#wording")) == next_wording
+    for selector in ["#step", ".short-cut"] { expect_in_view(tab, selector, height) }
+  }
+
+  expect not tab.overflows_horizontally(css("html"))
+}
+
+test "a double click on The rest is ordinary stays on the line, and one on Next unfinished answers nothing" {
+  tab = open_phone(390, 844, "IVO (angry): Go.\nIVO (angry): Now.")
+  tab.double_click(short_cut)
+  expect tab.value("The line") == "Go." and tab.texts(css("#step")) == ["Speech balloon"]
+  wait(600ms)
+  tab.double_click(css(next_by_result))
+  expect tab.value("The line") == "Now." and listed(tab) == ""
 }

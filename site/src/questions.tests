@@ -92,7 +92,7 @@ test "a line that was saved before directions gave answers opens as it was" {
     == ["Is the speaker in the panel?", "10 of 14 still possible"]
 }
 
-pub const rest = "The rest is ordinary"
+pub const short_cut = "The rest is ordinary"
 
 pub const page_two = """
   PAGE TWO
@@ -112,18 +112,18 @@ test "The rest is ordinary shows its balloon beforehand, and Back takes off one 
   tab.click("Next line")
   tab.type("The line", "Hello.")
   expect promised(tab) == ["Speech balloon"]
-  expect tab.attribute(rest, "aria-description") == "Speech balloon"
-  tab.hover(rest)
+  expect tab.attribute(short_cut, "aria-description") == "Speech balloon"
+  tab.hover(short_cut)
   expect tab.count(css(".doubtful")) == 13 and listed(tab) == ""
   expect tab.texts(css(".standing:not(.doubtful) .name")) == ["Speech balloon"]
   tab.hover(css("h1"))
   expect tab.count(css(".doubtful")) == 0
-  tab.click(rest)
+  tab.click(short_cut)
   expect listed(tab) == "Spoken aloud; In the panel; Through the open air; In an ordinary voice"
-  expect tab.texts(css("#step")) == ["Speech balloon"] and not tab.is_visible(rest)
+  expect tab.texts(css("#step")) == ["Speech balloon"] and not tab.is_visible(short_cut)
   tab.click("Back")
   expect listed(tab) == "Spoken aloud; In the panel; Through the open air"
-  expect tab.texts(css(".tally")) == ["4 of 14 still possible"] and tab.is_visible(rest)
+  expect tab.texts(css(".tally")) == ["4 of 14 still possible"] and tab.is_visible(short_cut)
   expect tab.count(css(".doubtful")) == 0
 }
 
@@ -131,7 +131,7 @@ test "The rest is ordinary keeps a direction's answer and its mark, and stays on
   tab = open_tab("/")
   add_script(tab, page_two)
   expect tab.texts(css(".counts")) == ["1 named, 0 queried, 5 unfinished"]
-  tab.click(rest)
+  tab.click(short_cut)
   for is_reloaded in [false, true] {
     if is_reloaded { tab.reload() }
     expect listed(tab)
@@ -144,11 +144,11 @@ test "The rest is ordinary keeps a direction's answer and its mark, and stays on
 test "a page is finished with Next unfinished and The rest is ordinary" {
   tab = open_tab("/")
   add_script(tab, page_two)
-  tab.click(rest)
+  tab.click(short_cut)
   for name in ["Whisper", "Thought cloud", "Speech balloon", "Inner-voice box"] {
-    tab.click("Next unfinished")
+    tab.click(css(".verdict button", text: "Next unfinished"))
     expect promised(tab) == [name]
-    tab.click(rest)
+    tab.click(short_cut)
     expect tab.texts(css("#step")) == [name]
   }
 
@@ -161,12 +161,12 @@ test "a page is finished with Next unfinished and The rest is ordinary" {
     "Page 2|MARA|thinking, off|Not yet.|Thought*; Out of the panel*; Nobody hears it",
     "Page 2|GUARD|radio|Report.|Spoken aloud*; Over a radio or phone*",
   ]
-  expect tab.texts(css("#step")) == ["Radio balloon"] and not tab.is_visible(rest)
+  expect tab.texts(css("#step")) == ["Radio balloon"] and not tab.is_visible(short_cut)
 }
 
 test "the ordinary answers are kept or forgotten like any others, when an earlier one changes" {
   tab = open_tab("/")
-  for label in ["Next line", "Thought", rest] { tab.click(label) }
+  for label in ["Next line", "Thought", short_cut] { tab.click(label) }
   expect listed(tab) == "Thought; In the panel; Nobody hears it"
   expect tab.texts(css("#step")) == ["Thought cloud"]
   for label in ["Change voice: Thought", "Spoken aloud"] { tab.click(label) }
@@ -178,7 +178,7 @@ test "the ordinary answers are kept or forgotten like any others, when an earlie
 test "The rest is ordinary doesn't read the Direction field" {
   tab = open_tab("/")
   expect tab.value("Direction") == "off, faint" and promised(tab) == ["Speech balloon"]
-  tab.click(rest)
+  tab.click(short_cut)
   expect tab.texts(css("#step")) == ["Speech balloon"]
 }
 
@@ -186,10 +186,10 @@ test "after an unknown, The rest is ordinary says how many it leaves, and leads 
   tab = open_tab("/")
   for label in ["Spoken aloud", unknown] { tab.click(label) }
   expect promised(tab) == ["2 left"]
-  tab.hover(rest)
+  tab.hover(short_cut)
   both: List<Text> = ["Speech balloon", "Off-panel balloon"]
   expect tab.texts(css(".standing:not(.doubtful) .name")) == both
-  for label in [rest, "Copy note"] { tab.click(label) }
+  for label in [short_cut, "Copy note"] { tab.click(label) }
   expect listed(tab) == "Spoken aloud; {unknown}; Through the open air; In an ordinary voice"
   expect tab.texts(css(".standing .name")) == both
   expect (tab.copied() else "").lines()[4..] == ["Is Mara in the panel or out of it?"]

@@ -10,8 +10,8 @@
 
 .named h2 { font-size: 2rem; font-style: italic; line-height: 1.15 }
 .open { border-color: var(--blue) }
-.open button { background: var(--blue) }
-.open button:hover { background: var(--ink) }
+.open .primary { background: var(--blue) }
+.open .primary:hover { background: var(--ink) }
 .open h2 { color: var(--blue); font-size: 1.25rem }
 
 header {
@@ -21,6 +21,9 @@ header {
   align-items: center;
   justify-content: space-between;
 }
+
+.next { border: 1px solid var(--red); background: none; color: var(--red) }
+.next:hover { background: var(--red); color: var(--slip) }
 
 .note {
   font: 0.88rem / 1.4 var(--typewriter);

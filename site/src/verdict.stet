@@ -14,10 +14,13 @@ pub view Verdict() {
 
 view Named(treatment: Treatment) {
   <section class="verdict named" id="whole-step">
-    <hgroup>
-      <p class="running-head">"Identified · Figure {treatment.number()}"</p>
-      <h2 id="step" tabindex="-1">{treatment.title}</h2>
-    </hgroup>
+    <header>
+      <hgroup>
+        <p class="running-head">"Identified · Figure {treatment.number()}"</p>
+        <h2 id="step" tabindex="-1">{treatment.title}</h2>
+      </hgroup>
+      <NextUnfinished/>
+    </header>
     if desk.key.answers.any(answer => answer is :unknown(_)) {
       <p class="no-query">
         "No need to ask: what the script leaves out couldn’t change the treatment."
@@ -34,8 +37,18 @@ view Queried(note: Str) {
       <button class="primary small" on.click={desk.copy_note(note)}>
         <Icon name={icons.clipboard}/>"Copy note"
       </button>
+      <NextUnfinished/>
     </header>
     <p class="note">{note}</p>
     <p class="afterward">"When the reply comes, change the answers in blue."</p>
   </section>
+}
+
+// The notebook has this button too, but on a phone that's below the plate.
+view NextUnfinished() {
+  if desk.unfinished > 0 {
+    <button class="small next" on.click={desk.turn_to_unfinished()}>
+      <Icon name={icons.arrow_right}/>"Next unfinished"
+    </button>
+  }
 }
