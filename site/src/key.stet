@@ -1,7 +1,10 @@
 // The key, which asks one question at a time and skips those that couldn't change the result.
-import ./evidence { Answer, is_possible, matters }
-import ./house_style { Treatment }
-import ./script { Question, plain_scene }
+import ./evidence {
+  Answer, fits, is_possible, keeps_what_was_meant, matters, never_asks_what_is_known,
+  one_reply_settles_it,
+}
+import ./house_style { Treatment, treatment_for }
+import ./script { Fact, Question, Scene, plain_scene }
 
 // The `pinned` questions are those that the direction answered before the key asked anything.
 pub type Key { pub readonly answers: List<Answer>, pub readonly pinned: List<Question> }
@@ -97,11 +100,31 @@ pub fn Key.answering(self, answer: Answer) -> Key {
 
 // Goes on through the key, and gives the ordinary answer to each question that comes up.
 pub fn Key.with_ordinary_rest(self) -> Key {
+  // It only adds answers, and leaves no question.
+  claim result.answers[..@answers.size] == @answers and result.pinned == @pinned
+  claim next_question(result.answers) is none
+  claim every at in @answers.size..result.answers.size {
+    result.answers[at] is :known(:spoken | :in_panel | :air | :ordinary | :unheard)
+  }
+
+  // It never guesses at what she has said that the script leaves open.
+  claim every question: Question {
+    if @answers.has(:unknown(question)) {
+      every fact: Fact {
+        if fact.question == question { not result.answers.has(:known(fact)) }
+      }
+    }
+  }
+
+  // If she has said that of nothing, just one balloon is left.
+  claim if @answers.all(answer => answer is :known(_)) { leaves_one(result.answers) }
+
   var key = self
   while next_question(key.answers) is some(question) {
     key = Key { ..key, answers: key.answers + [:known(plain_scene.answer_to(question))] }
   }
 
+  proof facts_leave_one(key)
   key
 }
 
@@ -146,4 +169,58 @@ proof fn start_alike(one: Key, other: Key, count: Int) {
     prove found >= at
     prove not is_answered(other.answers[found].question(), other.answers[..found])
   }
+}
+
+// Only a key's answers and its pinned questions are saved, and they're enough.
+pub proof fn rebuilds_as_it_was(key: Key) {
+  claim if Key.afresh(key.answers, pinned: key.pinned) returns rebuilt { rebuilt == key }
+
+  if Key.afresh(key.answers, pinned: key.pinned) returns rebuilt {
+    // It begins like the key, and can't stop short at a question that the key has answered.
+    count = rebuilt.answers.size
+    start_alike(rebuilt, key, count)
+    prove rebuilt.answers == key.answers[..count]
+    if count < key.answers.size {
+      prove is_answered(key.answers[count].question(), key.answers)
+    }
+  }
+}
+
+pub spec fn leaves_one(answers: [Answer]) -> Bool {
+  any only: Treatment {
+    every treatment: Treatment { is_possible(treatment, answers) == (treatment == only) }
+  }
+}
+
+// A finished key with no unknown in it names a balloon.
+proof fn facts_leave_one(key: Key) {
+  claim if next_question(key.answers) is none and key.answers.all(answer => answer is :known(_)) {
+    leaves_one(key.answers)
+  }
+
+  if next_question(key.answers) is none and key.answers.all(answer => answer is :known(_)) {
+    meant = scene_from(key, key.answers.size)
+    keeps_what_was_meant(key.answers, meant)
+    prove every question: Question { not matters(question, key.answers) } by {
+      if key.answers.first_where(answer => answer.question() == question) is some(:known(fact)) {
+        never_asks_what_is_known(key.answers, fact)
+      }
+    }
+
+    prove every other: Scene {
+      if fits(other, key.answers) { treatment_for(other) == treatment_for(meant) }
+    } by {
+      if fits(other, key.answers) { one_reply_settles_it(key.answers, meant, other) }
+    }
+  }
+}
+
+// A key's first answers never contradict each other, since no question is answered twice.
+spec fn scene_from(key: Key, count: Int) -> Scene {
+  require 0 <= count <= key.answers.size
+  claim fits(result, key.answers[..count])
+
+  if count == 0 { return plain_scene }
+  earlier = scene_from(key, count - 1)
+  if key.answers[count - 1] is :known(fact) { earlier.but(fact) } else { earlier }
 }

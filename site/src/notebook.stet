@@ -3,7 +3,7 @@ import json { Json }
 import ./cue { Cue }
 import ./evidence { Answer, fits, is_possible, keeps_what_was_meant, possible }
 import ./house_style { Treatment, treatment_for }
-import ./key { Key, next_question }
+import ./key { Key, next_question, rebuilds_as_it_was }
 import ./query { draft_note }
 import ./script { Question, Scene }
 import ./terms { answers_in }
@@ -58,7 +58,20 @@ pub fn Entry.pasted(cue: Cue, is_plain_by_default: Bool) -> Entry {
 }
 
 pub fn Entry.with_key(self, key: Key) -> Entry {
-  marked = @marked.filter(answer => key.answers.has(answer))
+  // The line reads back with just the key that was shown beforehand.
+  claim result.cue == @cue
+  claim if result.key() returns read_back { read_back == key }
+
+  // An answer that stays keeps its mark, and a new one has none.
+  claim if @key() returns before {
+    every answer in key.answers {
+      result.marked.has(answer) == (before.answers.has(answer) and @marked.has(answer))
+    }
+  }
+
+  proof rebuilds_as_it_was(key)
+  listed = @key().answers
+  marked = @marked.filter(answer => listed.has(answer) and key.answers.has(answer))
   Entry { cue: @cue, answers: key.answers, pinned: key.pinned, marked }
 }
 

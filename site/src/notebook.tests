@@ -50,3 +50,8 @@ test "outcomes that are shared are each line's own" (entries: List<Entry>) {
   twice = entries + entries.reversed()
   expect outcomes_of(twice) == twice.map(entry => entry.outcome())
 }
+
+test "a saved mark for an answer that isn't listed doesn't pass to a new one" {
+  entry = Entry { answers: [:known(:thought)], marked: [:known(:thought), :known(:in_panel)] }
+  expect entry.with_key(entry.key().with_ordinary_rest()).marked == [:known(:thought)]
+}
