@@ -84,11 +84,18 @@ only tested, as are the marks and saving all this. An answer that you change los
 Back and Start again remove them like any others. The other rules hold wherever answers came from.
 
 **The rest is ordinary only adds answers.** It goes on through the key from the answers listed, and
-answers each question that comes up with Spoken aloud, In the panel, Through the open air, In an
-ordinary voice or Nobody hears it. These are yours, with no mark. It never changes a listed answer,
-its mark or another line, and what it shows beforehand is what you get. It's offered whenever the key
-has a new question, but not while you're changing an earlier answer. It doesn't read the Direction
-field.
+doesn't read the Direction field. It's offered whenever the key has a new question, but not while
+you're changing an earlier answer.
+
+- It's proved that the listed answers keep their places and their marks, that no question is left,
+  and that each new answer is unmarked and one of Spoken aloud, In the panel, Through the open air,
+  In an ordinary voice and Nobody hears it.
+- It's proved that it never fills in a "The script doesn't say", and that without one it leaves just
+  one treatment.
+- What it shows beforehand is what you get. It's proved that a line reads back with the very answers
+  that it was given. That the button, the fading and the press all use those answers is only tested.
+- That it changes no other line rests on "Working on one line never overwrites another", below. When
+  it's offered, typing O and what's in view on a phone are only tested.
 
 **The note asks only what would settle the choice.**
 
