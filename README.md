@@ -138,7 +138,8 @@ of accents. No test sees that ink, which was measured by hand with the DejaVu an
 
 **Working on one line never overwrites another.** It's proved that a change or a removal touches
 only a line that's the same as the one you saw, even if another tab has changed the notebook since.
-If that tab changed the very same line, both versions are kept. It's proved that putting a line back
+If that tab changed the very same line, both versions are kept. Telling identical lines apart is only
+tested, and can fail if that tab also removed or put back a line. It's proved that putting a line back
 adds just that line, and only tested that it returns to its old place. The browser's storage has no
 lock, so if two tabs save within a few milliseconds, one change can still be lost. That the notebook
 outlasts a crash of the browser was checked by hand.

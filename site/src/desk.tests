@@ -194,3 +194,13 @@ test "The rest is ordinary doesn't write over an answer that another tab has jus
   tab.click("The rest is ordinary")
   expect tab.texts(css(".words, .result")) == ["One", "Caption", "One", "Speech balloon"]
 }
+
+test "nor does it finish a line that's alike in place of the one that the other tab answered" {
+  tab = open_tab("/")
+  save_unheard(tab, ["No", "No"], 0)
+  tab.reload()
+  entries = `{"cue":{"wording":"No"},"answers":[{"known":"narrated"}]},{"cue":{"wording":"No"}}`
+  tab.store(:unsent, "notebook", `{"entries":[` + entries + `],"open":0}`, is_heard: false)
+  tab.click("The rest is ordinary")
+  expect tab.texts(css(".result")) == ["Caption", "Unfinished", "Speech balloon"]
+}
