@@ -63,8 +63,9 @@ unless you untick "No direction means plain speech". Both behave as if you had a
 
 ## Its rules
 
-A proof here says what's true whenever the code returns an answer. That it does return, and that the
-page shows that answer, is only tested.
+The proofs cover the rules, and not the page round them. It's only tested that the page hands them
+what you typed or clicked, that they always finish, and that it shows and saves their results.
+Telling whether a line is blank is only tested too. [REVIEWS.md](REVIEWS.md) lists the known bugs.
 
 **An unknown answer never eliminates a treatment.** This is proved, for a new answer and a changed
 one. It's also proved that if your answers are true to what the writer meant, the house style's
@@ -73,15 +74,19 @@ is tested.
 
 **Changing an earlier answer is the same as starting afresh with it.** Later answers are kept for as
 long as a fresh start would ask for them. The key stops at the first new question, and forgets the
-rest. It's proved that, after any from the direction, it holds only answers that a fresh start would
-have asked for. It's also proved that the same answers give the same key however they were reached,
-if the direction answered the same questions.
+rest. It's proved that, apart from the direction's answers, it lists only those that a fresh start
+would have asked for. It's also proved that the same answers give the same result, in whatever order
+you gave or changed them, if the direction answered the same questions.
 
-**A direction's answers are never forgotten because another answer changed.** That's proved. So is
-that they all count at once, come first in the key's order, and keep their places if you change them,
-and that parts which disagree give no answer to that question. Finding the terms in a direction is
-only tested, as are the marks and saving all this. An answer that you change loses its mark, and
-Back and Start again remove them like any others. The other rules hold wherever answers came from.
+**A direction's answers are never forgotten because another answer changed.** They're listed first,
+and marked "from the direction". One that you change loses its mark, and Back and Start again remove
+them like any others. The other rules hold wherever answers came from.
+
+- It's proved that they all count at once, and that parts which disagree give no answer to that
+  question.
+- It's proved that once the key knows an answer is the direction's, that answer keeps its place
+  whatever you change. Telling the key which those are, and marking them, are only tested.
+- Finding the terms in a direction is only tested, and so is which answers a pasted line starts with.
 
 **The rest is ordinary only adds answers.** It goes on through the key from the answers listed, and
 doesn't read the Direction field. It's offered whenever the key has a new question, but not while
@@ -92,15 +97,15 @@ you're changing an earlier answer.
   In an ordinary voice and Nobody hears it.
 - It's proved that it never fills in a "The script doesn't say", and that without one it leaves just
   one treatment.
-- What it shows beforehand is what you get. It's proved that a line reads back with the very answers
-  that it was given. That the button, the fading and the press all use those answers is only tested.
-- That it changes no other line rests on "Working on one line never overwrites another", below. When
-  it's offered, typing O and what's in view on a phone are only tested.
+- What it shows beforehand is what you get. It's proved that the line keeps exactly the answers that
+  the press gives it. That the name and the fading come from those same answers is only tested.
+- It changes no other line: see "Working on one line never overwrites another", below.
+- When it's offered, typing O and what's in view on a phone are only tested.
 
 **The note asks only what would settle the choice.**
 
-- It's proved that it has a question just when that could change the treatment, and never one that
-  the script has answered.
+- It's proved that it asks every question that could change the treatment, and no other. So it never
+  asks what the listed answers already say. A direction counts only once its answers are listed.
 - It's proved that a question's condition, such as "If it's spoken aloud", holds just when the
   writer's earlier replies leave the treatment hanging on that question. A writer who skips the
   others still leaves only one treatment.
@@ -113,11 +118,12 @@ the speaker only if they're in the panel, and runs to the border only if they ar
 treatments have a tail at all, and how it's drawn, are only tested. So is the rule that the same
 words in the same treatment are drawn and saved the same way, whichever answers led there.
 
-**Your wording is never altered.**
+**Your wording is never altered.** One known bug breaks this: after you go to another line, Ctrl+Z
+can add words to it that you deleted from an earlier one.
 
-- It's proved that a balloon's rows, joined up, are byte for byte what you typed, so there are no
-  added capitals or hyphens. Each row's ink is proved to be just what the pen writes for that row's
-  text, or else that text in type, less any spaces at its ends.
+- It's proved that a balloon's rows, joined up, are exactly the line's wording, so there are no added
+  capitals or hyphens. Each row's ink is proved to be just what the pen writes for that row's text,
+  or else that text in type, less any spaces at its ends.
 - It's proved that the note has the whole line in quotation marks, unless the line is blank.
 - The pen itself, where rows break and sit, and what's drawn are only tested. The tests' proofreader
   reads ink back into text by its shapes and gaps. It reads every pair of the alphabet's characters,
@@ -136,19 +142,23 @@ tested. Emoji and other writing systems are set in the browser's type, scaled to
 proved to be inside, but that the browser keeps to it is only tested. Type shrinks under a tall pile
 of accents. No test sees that ink, which was measured by hand with the DejaVu and Liberation fonts.
 
-**Working on one line never overwrites another.** It's proved that a change or a removal touches
-only a line that's the same as the one you saw, even if another tab has changed the notebook since.
-If that tab changed the very same line, both versions are kept. Telling identical lines apart is only
-tested, and can fail if that tab also removed or put back a line. It's proved that putting a line back
-adds just that line, and only tested that it returns to its old place. The browser's storage has no
-lock, so if two tabs save within a few milliseconds, one change can still be lost. That the notebook
-outlasts a crash of the browser was checked by hand.
+**Working on one line never overwrites another.** The Ctrl+Z bug, above, breaks this too.
+
+- It's proved that a change or a removal touches only the line that you saw, or one identical to it,
+  even if another tab has changed the notebook since. If that tab changed the very same line, both
+  versions are kept.
+- Telling identical lines apart is only tested, and can fail if that tab also removed or put back a
+  line.
+- It's proved that putting a line back adds just that line, and only tested that it returns to its old
+  place.
+- The browser's storage has no lock, so if two tabs save within a few milliseconds, one change can
+  still be lost. That the notebook outlasts a crash of the browser was checked by hand.
 
 **Nothing pasted is silently lost or altered.** It's proved that each text line that isn't blank is
 in exactly one balloon, heading or left-out passage, unchanged and in order. It's proved that a
-balloon's wording is all that follows its cue's colon and the white space after that, and then its
-other lines. Cutting the text into trimmed lines, telling what each one is, finding that colon,
-filling in Where and passing the balloons to the notebook are only tested.
+balloon's wording runs unchanged from its first word to the end of its last line. Finding that first
+word after the cue is only tested. So are cutting the text into trimmed lines, telling what each one
+is, filling in Where and passing the balloons to the notebook.
 
 **Adding a script or undoing a clear never overwrites your work,** even from another tab. It's proved
 that a script's lines follow all that the notebook has, and replace only a lone blank line or a lone
