@@ -74,7 +74,7 @@ Each of these was seen, and is allowed by README.md or a ticket, but could hurt 
 - 3,920 random moves on the page, against a separate model of the key: directions, unknowns, changed
   answers, Back and The rest is ordinary. The answers, marks, specimens, what the button showed and
   the number of questions in each note all agreed. Each of the 31 different notes was read.
-- 48 awkward lines in all fourteen treatments, comparing the ink with the outline pixel by pixel. They
+- 47 awkward lines in all fourteen treatments, comparing the ink with the outline pixel by pixel. They
   had tall and flat shapes, a dozen writing systems, emoji and piles of accents.
 - The ticket's script at four window sizes, and double clicks at six.
 - Two tabs, two clears and a removal undone newest first, full storage, a notebook cut short, a killed
