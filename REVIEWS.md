@@ -82,3 +82,87 @@ Each of these was seen, and is allowed by README.md or a ticket, but could hurt 
 - A script of 3,000 balloons and a line of 5,000 words. No step took much over a second.
 
 Not tried: any other browser, a touch screen, or two tabs saving in the same few milliseconds.
+
+## 2027-01-08, a second look, of commit 4a6a3f1
+
+The code is the same as for the review above, so this one looked elsewhere. It found one small bug, in
+the built page, in Chromium.
+
+### 1. Undo can put a removed line into the middle of another script
+
+**Input.** On a first visit, paste and add this, and press Clear notebook:
+
+```
+PAGE TWO
+JONAS: Mara?
+MARA: In here.
+```
+
+Paste and add this, and remove "Two." with its ×:
+
+```
+PAGE NINE
+GUARD: One.
+GUARD: Two.
+GUARD: Three.
+```
+
+Within ten seconds, press Undo on "The notebook was cleared", and then on "The line was removed".
+
+**Right answer.** "Mara?", "In here.", "One.", "Two.", "Three.", which is what the two Undos give in
+the other order. README.md says that a line that's put back returns to its old place, and that the
+cleared lines come before any written since.
+
+**What it did.** "Mara?", "Two.", "In here.", "One.", "Three.". The guard's line splits page 2, and
+the headings run Page 2, Page 9, Page 2, Page 9. No words are lost, but there's no warning, it
+outlasts a reload, and she has no way to move a line.
+
+A line came back in the wrong place in these ways too:
+
+- On a first visit, press Next line, type "Mine" and remove that line. Add a script, which replaces
+  the sample, and press Undo. "Mine" lands between the script's first two balloons.
+- With lines 1, 2, 3 and 4, remove 3. Remove 1 in another tab, and press Undo in the first. That
+  gives 2, 4, 3.
+
+### For the owner to decide
+
+Each of these was seen, and is allowed by README.md or a ticket, but could hurt a letterer.
+
+1. **A direction after the colon is lettered, and not read.** `MARA: (whisper) In here.` comes in
+   named Speech balloon, with "(whisper)" among its words, so Next unfinished never visits it. Should
+   such a line be flagged, or left unfinished?
+2. **Wrapped dialogue can be taken for a heading or a cue.** After `MARA: Turn to`, a text line
+   `page 12, quick!` is a heading. Her balloon is just "Turn to", and the next one is at Page 12. In a
+   script that's all in capitals, `AND IT IS THIS: NEVER` starts a balloon for a speaker called "AND
+   IT IS THIS". The preview shows both, but doesn't flag them. Should it?
+3. **A character that she can't see hides a heading or a cue.** With a form feed or a no-break space
+   before it, as text from a PDF or an email may have, `PAGE TWO` isn't a heading, and the balloons
+   under it stay at Page 1. Two cues with only a vertical tab or U+2028 between them make one
+   balloon. Should these count as spaces and line breaks?
+4. **"From the direction" outlasts the direction.** Finish `JONAS (OFF): Mara?` with The rest is
+   ordinary, and correct its Direction to "whisper". It's still an Off-panel balloon, and Out of the
+   panel is still marked "from the direction". Should the mark go?
+5. **Two tabs that save at the same instant lose one change,** as README.md warns. In ten tries, 10 of
+   the 20 keystrokes were lost, with no notice. It took a program to type in both at once. Is that
+   rare enough to leave?
+6. **A whole book pasted into The line stalls the page.** With 20,000 words the paste took 30 seconds,
+   a keystroke 5 and a reload 8. With 5,000 the paste took 4. Should so long a text be sent to Paste
+   a script?
+
+### Tried, with nothing found
+
+- An emulated touch screen: pasting and answering at five sizes from 320 by 568 to 1024 by 768, and
+  double taps at 390 by 844, some just where an Undo notice's × appears.
+- 750 random removals, Undos in any order, dismissals, added scripts, new lines and edits, against a
+  separate model of the notebook's order. These had one tab, and no clear.
+- The browser's Back button after another line was opened, with and without its page cache. A tab that
+  was frozen while another changed the notebook. A browser that blocks storage, which is reported.
+- Leaving a line in the middle of an input method's composition, typing at the start of a line, and
+  half of a surrogate pair.
+- Answer letters typed in both dialogs and with Caps Lock, Enter held down on a ×, and a selection
+  dragged out of Paste a script. A clear's Undo outlasted Escape and eight later notices.
+- 28 saved files, opened as pictures and read by eye: all fourteen treatments, and lines of symbols,
+  emoji, Cyrillic, Polish and Hebrew. The page in forced dark colors.
+- Copying 600 queries as one note, which took about half a second.
+
+Not tried: any other browser, a real phone and its keyboard, or a screen reader.
