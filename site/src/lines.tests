@@ -1,5 +1,5 @@
 import test_tabs { BrowserTab, css, open_blank_tab, open_tab, wait }
-import ./pasting { add_script, open_line, read_notebook, sequel }
+import ./pasting { add_script, first_script, guards_script, open_line, read_notebook, sequel }
 import ./questions { listed, page_two, short_cut }
 import ./reading { lighthouse }
 
@@ -198,6 +198,37 @@ test "undoing a clear keeps a script that another tab has added since" {
   add_script(other, "MARA: C")
   tab.click("Undo")
   for either in [tab, other] { expect either.texts(css(".words")) == ["A", "B", "C"] }
+}
+
+test "a removed line goes back into its own script, before or after a clear is undone" {
+  tab = open_tab("/")
+  add_script(tab, first_script)
+  tab.click("Clear notebook")
+  add_script(tab, guards_script)
+  tab.click("Remove line 2")
+  undo(tab, each(1, 2))
+  undo(tab, 1)
+  expect tab.texts(css(".words")) == ["Mara?", "In here.", "One.", "Two.", "Three."]
+  expect tab.texts(css(".lines h3")) == ["Page 2", "Page 9"]
+}
+
+test "a removed line goes back before a script that has replaced the sample" {
+  tab = open_tab("/")
+  tab.click("Next line")
+  tab.type("The line", "Mine")
+  tab.click("Remove line 2")
+  add_script(tab, first_script)
+  undo(tab, 1)
+  expect tab.texts(css(".words")) == ["Mine", "Mara?", "In here."]
+}
+
+test "a removed line goes back to its place after another tab has removed an earlier one" {
+  tab = open_tab("/")
+  add_script(tab, "IVO: 1\nIVO: 2\nIVO: 3\nIVO: 4")
+  tab.click("Remove line 3")
+  open_tab("/").click("Remove line 1")
+  undo(tab, 1)
+  expect tab.texts(css(".words")) == ["2", "3", "4"]
 }
 
 // The last of these 600 lines is queried, and every other even one is unfinished.

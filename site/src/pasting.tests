@@ -17,6 +17,9 @@ pub const sequel = """
   ÉLODIE (cont'd): Oui.
   """
 
+pub const first_script = "PAGE TWO\nJONAS (OFF): Mara?\nMARA (whisper): In here."
+pub const guards_script = "PAGE NINE\nGUARD: One.\nGUARD: Two.\nGUARD: Three."
+
 const plain = "Spoken aloud; In the panel; Through the open air; In an ordinary voice"
 
 const lighthouse_lines: List<Text> = [
