@@ -149,10 +149,16 @@ of accents. No test sees that ink, which was measured by hand with the DejaVu an
   versions are kept.
 - Telling identical lines apart is only tested, and can fail if that tab also removed or put back a
   line.
-- It's proved that putting a line back adds just that line, and only tested that it returns to its old
-  place.
 - The browser's storage has no lock, so if two tabs save within a few milliseconds, one change can
   still be lost. That the notebook outlasts a crash of the browser was checked by hand.
+
+**A line that's put back goes where it would be if you had never removed it,** whatever any tab has
+added, removed or undone since. It's proved that Undo adds just that line, and leaves the others in
+their order. Its place is only tested, against a model, over drawn moves in one tab and in two.
+
+- If there's no way to tell its place, it goes before the first line that's newer, or else last. That
+  happens if a tab has cleared the notebook since, and not undone that, or what's saved was replaced.
+- Undoing a clear puts its lines before all that the notebook then has, even such a line.
 
 **Nothing pasted is silently lost or altered.** It's proved that each text line that isn't blank is
 in exactly one balloon, heading or left-out passage, unchanged and in order. It's proved that a
@@ -222,7 +228,7 @@ tested, with a small, strict reader of the tests' own.
 |-|-|
 | The key | script, house_style (the table that all else follows), evidence, key, terms, seating |
 | Reading a script | headings, cue_line, reading |
-| The note and the notebook | cue, circumstances, query, notebook, gaps |
+| The note and the notebook | cue, circumstances, query, notebook, places |
 | Lettering | alphabet, pen, stacking, direction, lettering, svg_text |
 | Balloons | geometry, edges, tails, panel, enclosing, balloon |
 | Each treatment's look and description | specimen, ink, field_notes |

@@ -3,7 +3,6 @@ import storage
 import widgets/toasts
 import ./cue { Cue }
 import ./evidence { possible }
-import ./gaps { Gaps }
 import ./house_style { Treatment }
 import ./key { Key, Move, next_question }
 import ./lettering { Row, letter }
@@ -35,8 +34,6 @@ pub var reopened: Question? = none
 
 // The move under her pointer. The plate fades whatever it would rule out.
 var considered: Move? = none
-
-var gaps = Gaps()
 
 pub live remaining = possible(@key.answers)
 pub live would_remain = if @considered is some(move) { left_by(move) } else { @remaining }
@@ -111,12 +108,10 @@ fn show_open_line() {
 pub action remove_line(seen: Entry, seen_at: Int) {
   overlap if running
 
-  at = change_notebook(it => it.remove(seen, seen_at)) else return
-  place = @gaps.leave(at)
+  removal = change_notebook(it => it.remove(seen, seen_at)) else return
   forget_gestures()
   if await toasts.show_with_button("The line was removed.", "Undo") {
-    position = @gaps.fill(place)
-    change_notebook(it => it.put_back(seen, position))
+    _ = change_notebook(it => it.put_back(seen, removal.gap))
   }
 }
 

@@ -1,4 +1,6 @@
+import json
 import test_tabs { BrowserTab, css, open_blank_tab, open_tab, wait }
+import ./notebook { Entry, Notebook }
 import ./pasting { add_script, first_script, guards_script, open_line, read_notebook, sequel }
 import ./questions { listed, page_two, short_cut }
 import ./reading { lighthouse }
@@ -184,12 +186,17 @@ test "a clear can be undone much later, and what she has typed since follows" {
   expect before.size == 8 and read_notebook(tab) == before + ["|||Later|"]
 }
 
+fn saved_lines(tab: BrowserTab) -> (List<Entry>, Int) {
+  saved = json.decode<Notebook>(tab.stored(:unsent, "notebook") else panic("it wasn't saved"))
+  (saved.entries, saved.open)
+}
+
 test "undoing a clear at once leaves the notebook just as it was" {
   tab = open_with_lines(["A", "B", "C"])
-  before = tab.stored(:unsent, "notebook")
+  before = saved_lines(tab)
   for label in ["Remove line 2", "Clear notebook"] { tab.click(label) }
   for _ in 0..2 { undo(tab, 1) }
-  expect tab.stored(:unsent, "notebook") == before
+  expect saved_lines(tab) == before
 }
 
 test "undoing a clear keeps a script that another tab has added since" {
@@ -229,6 +236,17 @@ test "a removed line goes back to its place after another tab has removed an ear
   open_tab("/").click("Remove line 1")
   undo(tab, 1)
   expect tab.texts(css(".words")) == ["2", "3", "4"]
+}
+
+test "lines that are put back into a cleared notebook come first, until the clear is undone" {
+  tab = open_with_lines(["A", "B", "C", "D"])
+  for label in ["Remove line 3", "Remove line 2", "Clear notebook"] { tab.click(label) }
+  tab.type("The line", "E")
+  undo(tab, each(2, 3))
+  undo(tab, 2)
+  expect tab.texts(css(".words")) == ["B", "C", "E"]
+  undo(tab, 1)
+  expect tab.texts(css(".words")) == ["A", "D", "B", "C", "E"]
 }
 
 // The last of these 600 lines is queried, and every other even one is unfinished.

@@ -4,6 +4,7 @@ import ./cue { Cue }
 import ./evidence { Answer, fits, is_possible, keeps_what_was_meant, possible }
 import ./house_style { Treatment, treatment_for }
 import ./key { Key, next_question, rebuilds_as_it_was }
+import ./places { Gap, Places }
 import ./query { draft_note }
 import ./script { Question, Scene }
 import ./terms { answers_in }
@@ -114,8 +115,11 @@ pub fn outcomes_of(entries: [Entry]) -> List<Outcome> {
 
 // `open` is the position of the entry that's on the desk. Another tab may have changed the notebook
 // since this one drew it, so a change to a line says what she had `seen` there.
-pub type Notebook { pub readonly entries: List<Entry>, pub readonly open: Int = 0 }
-  where 0 <= open < entries.size
+pub type Notebook {
+  pub readonly entries: List<Entry>,
+  pub readonly open: Int = 0,
+  places: Places = Places(),
+} where 0 <= open < entries.size
 
 pub Notebook is Json
 
@@ -157,7 +161,8 @@ pub fn Notebook.turn_to_blank(edit self) {
   claim @entries[@open] == Entry {}
   claim every at, entry in old @entries { @entries[at] == entry }
 
-  if @entries.last() != Entry {} { @entries.push(Entry {}) }
+  // A blank line at the end gives way to the new one, which follows any gaps after it.
+  if @entries.last() == Entry {} { _ = @vacate(@entries.size - 1) } else { @entries.push(Entry {}) }
   @open = @entries.size - 1
 }
 
@@ -200,14 +205,18 @@ pub fn Notebook.add(edit self, added: [Entry]) {
 
   if added.is_empty() { return }
   kept = if @entries == [Entry {}] or @entries == [sample] { 0 } else { @entries.size }
-  self = Notebook { entries: @entries[..kept] + added, open: kept }
+  if kept == 0 { _ = @vacate(0) }
+  self = Notebook { ..self, entries: @entries[..kept] + added, open: kept }
 }
 
-// Returns where the entry was. The only one can't be removed, since the desk always has one.
-pub fn Notebook.remove(edit self, seen: Entry, seen_at: Int) -> Int? {
+// Where a line was, and the gap that it left.
+pub data Removal { at: Int, gap: Gap }
+
+// The only entry can't be removed, since the desk always has one.
+pub fn Notebook.remove(edit self, seen: Entry, seen_at: Int) -> Removal? {
   spec before = old @entries
   claim (result is none) == (before.size == 1 or not before.has(seen))
-  claim if result is some(at) {
+  claim if result is some(Removal { at, .. }) {
     before.get(at) == seen and @entries == before[..at] + before[at + 1..]
   } else {
     identical(self, old self)
@@ -216,41 +225,51 @@ pub fn Notebook.remove(edit self, seen: Entry, seen_at: Int) -> Int? {
   if @entries.size == 1 { return none }
   at = try @locate(seen, seen_at)
   if at < @open or @open == @entries.size - 1 { @open -= 1 }
+  gap = @vacate(at)
   _ = @entries.remove(at)
-  at
+  Removal { at, gap }
 }
 
-pub fn Notebook.put_back(edit self, entry: Entry, position: Int) {
+// Every line that goes, or is replaced by another, has to give up its place.
+fn Notebook.vacate(edit self, at: Int) -> Gap { @places.leave(at, @entries.size) }
+
+// Returns the line's position.
+pub fn Notebook.put_back(edit self, entry: Entry, gap: Gap) -> Int {
   claim @entries[@open] == old @entries[@open]
   spec before = old @entries
-  spec gap = max(0, min(position, before.size))
-  claim @entries == before[..gap] + [entry] + before[gap..]
+  claim 0 <= result <= before.size and @entries == before[..result] + [entry] + before[result..]
 
-  at = position.clamp(0, @entries.size)
+  at = @places.fill(gap, @entries.size)
   @entries.insert(at, entry)
   if at <= @open { @open += 1 }
+  at
 }
 
 // Returns the notebook as it was.
 pub fn Notebook.clear(edit self) -> Notebook {
-  claim @entries == [Entry {}] and result == old self
+  claim @entries == [Entry {}] and result.entries == old @entries and result.open == old @open
 
-  replace(edit self, Notebook(Entry {}))
+  cleared = Notebook { ..self, places: @places.clear(@entries.size) }
+  self = Notebook { ..self, entries: [Entry {}], open: 0 }
+  cleared
 }
 
 // Undoes a clear. Whatever she has written since comes after the cleared lines, and stays open.
 pub fn Notebook.restore(edit self, cleared: Notebook) {
   spec since = old @entries
   claim if since == [Entry {}] {
-    self == cleared
+    @entries == cleared.entries and @open == cleared.open
   } else {
     @entries == cleared.entries + since and @open == cleared.entries.size + old @open
   }
 
-  self = if @entries == [Entry {}] {
-    cleared
+  count = cleared.entries.size
+  @places.restore(cleared.places, @entries.size)
+  if @entries == [Entry {}] {
+    _ = @places.leave(count, count + 1)
+    self = Notebook { ..cleared, places: @places }
   } else {
-    Notebook { entries: cleared.entries + @entries, open: cleared.entries.size + @open }
+    self = Notebook { ..self, entries: cleared.entries + @entries, open: count + @open }
   }
 }
 

@@ -4,7 +4,7 @@ test "removing another line leaves the open one open, and removing that opens a 
   (open, removed, expected) = each((1, 0, "b"), (1, 2, "b"), (2, 0, "c"), (1, 1, "c"), (2, 2, "b"))
   var notebook = Notebook { entries: [line("a"), line("b"), line("c")], open }
   seen = notebook.entries[removed]
-  expect notebook.remove(seen, removed) == removed
+  expect notebook.remove(seen, removed)?.at == removed
   expect notebook.entries[notebook.open] == line(expected)
 }
 
@@ -13,7 +13,7 @@ test "asking twice for a blank line adds one" {
   expect notebook.remove(line("a"), 0) is none
   notebook.turn_to_blank()
   notebook.turn_to_blank()
-  expect notebook == Notebook { entries: [line("a"), Entry {}], open: 1 }
+  expect notebook.entries == [line("a"), Entry {}] and notebook.open == 1
 }
 
 test "saved answers that are jumbled or at odds are put right" {
@@ -23,13 +23,13 @@ test "saved answers that are jumbled or at odds are put right" {
 
 test "of two lines that are alike, the one that was clicked is removed" {
   var notebook = Notebook { entries: [line("a"), line("b"), line("a")] }
-  expect notebook.remove(line("a"), 2) == 2
+  expect notebook.remove(line("a"), 2)?.at == 2
 }
 
 test "a script replaces a lone blank line or untouched sample" {
   var notebook = Notebook(each(Entry {}, sample))
   notebook.add([line("a"), line("b")])
-  expect notebook == Notebook { entries: [line("a"), line("b")], open: 0 }
+  expect notebook.entries == [line("a"), line("b")] and notebook.open == 0
 }
 
 test "a script follows anything else, however little work is in it" {

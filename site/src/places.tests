@@ -1,29 +1,9 @@
+import json
+import random
 import test_tabs { BrowserTab, css, open_tab, wait }
-import ./notebook { sample }
+import ./cue { Cue }
+import ./notebook { Entry, Notebook, sample }
 import ./pasting { add_script }
-
-type Step = add | remove(u8) | undo(u8)
-
-test "lines stay in the order that they were added, through any removals and undos" (
-  steps: List<Step>,
-) {
-  var gaps = Gaps(), lines = List.filled_by(5, at => at - 5), removed = List<(Int, Int)>()
-  for number, step in steps {
-    match step {
-      :add => lines.push(number)
-      :remove(pick) => if not lines.is_empty() {
-        at = Int(pick) % lines.size
-        removed.push((lines.remove(at), gaps.leave(at)))
-      }
-      :undo(pick) => if not removed.is_empty() {
-        (line, place) = removed.remove(Int(pick) % removed.size)
-        lines.insert(gaps.fill(place), line)
-      }
-    }
-
-    expect lines == lines.sorted()
-  }
-}
 
 // A model of the notebook's order. A removed line stays where it is, and is only hidden, so it's
 // always where it would be if she had never removed it. Moves are known by their numbers.
@@ -71,9 +51,9 @@ fn Model.undo(edit self, move: Int) {
     if @lines[at].cleared_by is none {
       @lines[at].removed_by = none
     } else {
-      line = Line { wording: @lines[at].wording, age: @lines[at].age }
-      newer = @lines.find_where(it => it.cleared_by is none and it.age > line.age)
-      @lines.insert(newer else @lines.size, line)
+      back = Line { wording: @lines[at].wording, age: @lines[at].age }
+      newer = @lines.find_where(it => it.cleared_by is none and it.age > back.age)
+      @lines.insert(newer else @lines.size, back)
     }
   } else {
     if @wordings() == [""] { @drop_last() }
@@ -84,22 +64,97 @@ fn Model.undo(edit self, move: Int) {
 
 type Move = write | leave_blank | paste | remove(u8) | clear | undo(u8)
 
-// The offer to undo a removal lasts ten seconds, which is time for this many.
-type Session = List<(Bool, Move)> where 12 <= it.size <= 15
+type Moves = List<Move> where it.size <= 60
+type Offer = line(Entry, Gap) | notebook(Notebook)
+
+fn worded(wording: Str) -> Entry { Entry { cue: Cue { wording } } }
+
+fn wordings_in(notebook: Notebook) -> List<Text> { notebook.entries.map(it => it.cue.wording) }
+
+test "through any moves, a line goes back where it would be if it had never been removed" (
+  moves: Moves,
+) {
+  var notebook = Notebook(sample), model = Model {}, offers = List<(Int, Offer)>()
+  for number, move in moves + moves + List.filled(moves.size, Move.undo(0)) {
+    count = notebook.entries.size
+    match move {
+      :undo(pick) => if not offers.is_empty() {
+        (undone, offer) = offers.remove(Int(pick) % offers.size)
+        match offer {
+          :line(entry, gap) => _ = notebook.put_back(entry, gap)
+          :notebook(cleared) => notebook.restore(cleared)
+        }
+
+        model.undo(undone)
+      }
+      :remove(pick) => if count > 1 {
+        at = Int(pick) % count
+        entry = notebook.entries[at]
+        removal = notebook.remove(entry, at) else panic("it's there")
+        offers.push((number, :line(entry, removal.gap)))
+        model.remove(at, number)
+      }
+      :clear => {
+        offers.push((number, :notebook(notebook.clear())))
+        model.clear(number)
+      }
+      :write | :leave_blank => {
+        wording: Text = if move == :write { "{number}" } else { "" }
+        notebook.turn_to_blank()
+        notebook.revise(Entry {}, worded(wording))
+        model.write(wording)
+      }
+      :paste => {
+        notebook.add([worded("{number}a"), worded("{number}b")])
+        model.add_script(["{number}a", "{number}b"])
+      }
+    }
+
+    expect wordings_in(notebook) == model.wordings()
+  }
+}
+
+test "a notebook that was saved without places, or with ones that don't fit, keeps its order" {
+  places = each("", `,"places":{"listed":[{"line":7},{"line":8},{"line":9},{"line":5}],"next":10}`)
+  entries = json.encode([worded("a"), worded("b"), worded("c")][..])
+  var notebook = json.decode<Notebook>(`{"entries":` + entries + places + "\}")
+  removal = notebook.remove(worded("c"), 2) else panic("it's there")
+  _ = notebook.remove(worded("a"), 0)
+  notebook.add([worded("d")])
+  expect notebook.put_back(worded("c"), removal.gap) == 1
+  expect wordings_in(notebook) == ["b", "c", "d"]
+}
+
+// The offer to undo a removal lasts ten seconds, which is time for 15 moves.
+fn draw_session(seed: u64) -> List<(Int, Move)> {
+  var rng = random.new(seed)
+  List.filled_by(15, _ => {
+    pick = u8(rng.below(256))
+    moves: List<Move> = [
+      :write,
+      :leave_blank,
+      :paste,
+      :remove(pick),
+      :remove(pick),
+      :clear,
+      :undo(pick),
+      :undo(pick),
+    ]
+    (rng.below(2), moves[rng.below(moves.size)])
+  })
+}
 
 fn read_wordings(tab: BrowserTab) -> List<Text> {
   if tab.count(css(".words")) == 0 { return [tab.value("The line")] }
   tab.texts(css(".words")).map(words => words.replace("(no words yet)", ""))
 }
 
-test "whatever two tabs do, a line goes back where it would be if it had never been removed" (
-  session: Session,
-) with test_tabs {
+test "whatever two tabs do, a line goes back where it would be if it had never been removed"
+    with test_tabs {
   set_time_limit(120s)
   tabs = [open_tab("/"), open_tab("/")]
   var model = Model {}, offers: List<List<Int>> = [[], []]
-  for number, (is_other, move) in session {
-    side = if is_other { 1 } else { 0 }
+  for number, (side, move) in draw_session(u64(each(0..8))) {
     (tab, count) = (tabs[side], model.wordings().size)
     match move {
       :undo(pick) if not offers[side].is_empty() => {
