@@ -118,8 +118,7 @@ the speaker only if they're in the panel, and runs to the border only if they ar
 treatments have a tail at all, and how it's drawn, are only tested. So is the rule that the same
 words in the same treatment are drawn and saved the same way, whichever answers led there.
 
-**Your wording is never altered.** One known bug breaks this: after you go to another line, Ctrl+Z
-can add words to it that you deleted from an earlier one.
+**Your wording is never altered.**
 
 - It's proved that a balloon's rows, joined up, are exactly the line's wording, so there are no added
   capitals or hyphens. Each row's ink is proved to be just what the pen writes for that row's text,
@@ -142,13 +141,15 @@ tested. Emoji and other writing systems are set in the browser's type, scaled to
 proved to be inside, but that the browser keeps to it is only tested. Type shrinks under a tall pile
 of accents. No test sees that ink, which was measured by hand with the DejaVu and Liberation fonts.
 
-**Working on one line never overwrites another.** The Ctrl+Z bug, above, breaks this too.
+**Working on one line never overwrites another.**
 
 - It's proved that a change or a removal touches only the line that you saw, or one identical to it,
   even if another tab has changed the notebook since. If that tab changed the very same line, both
   versions are kept.
 - Telling identical lines apart is only tested, and can fail if that tab also removed or put back a
   line.
+- Ctrl+Z undoes typing for as long as you stay on a line, and does nothing to that typing once another
+  line has been opened, in any tab. That's only tested.
 - The browser's storage has no lock, so if two tabs save within a few milliseconds, one change can
   still be lost. That the notebook outlasts a crash of the browser was checked by hand.
 

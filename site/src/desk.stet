@@ -35,6 +35,13 @@ pub var reopened: Question? = none
 // The move under her pointer. The plate fades whatever it would rule out.
 var considered: Move? = none
 
+// The browser keeps a history of typing for as long as a field lasts, and Ctrl+Z would replay it on
+// whatever line the field then shows. So the slip's key changes when she leaves one that she typed
+// on.
+var typed_on: Int? = none
+var typed_key = 0
+pub live slip_key = if @typed_on == @notebook.open_number() { @typed_key } else { @typed_key + 1 }
+
 pub live remaining = possible(@key.answers)
 pub live would_remain = if @considered is some(move) { left_by(move) } else { @remaining }
 pub live asking = if @reopened is none { next_question(@key.answers) } else { @reopened }
@@ -47,7 +54,12 @@ pub fn rows_for(treatment: Treatment) -> List<Row> {
   if slant_of(treatment) == :italic { @italic_rows } else { @upright_rows }
 }
 
-pub fn set_cue(typed: Cue) { revise(Entry { ..@entry, cue: typed }) }
+// Her line gets a new number if it's kept beside another tab's version, but she hasn't left it.
+pub fn set_cue(typed: Cue) {
+  @typed_key = @slip_key
+  revise(Entry { ..@entry, cue: typed })
+  @typed_on = @notebook.open_number()
+}
 
 pub fn left_by(move: Move) -> List<Treatment> { possible(@key.after(move).answers) }
 
@@ -124,6 +136,8 @@ pub action clear_notebook() {
 
   // A whole issue's work may hang on this offer, so it stays until she dismisses it.
   if await toasts.show_with_button("The notebook was cleared.", "Undo", duration: 0s) {
+    // This lets the focus go back from the notice first, since its field may be replaced.
+    await next_draw()
     change_notebook(it => it.restore(cleared))
   }
 }

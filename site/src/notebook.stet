@@ -125,6 +125,9 @@ pub Notebook is Json
 
 pub fn Notebook.new(first: Entry) -> Notebook { Notebook { entries: [first] } }
 
+// This changes just when another line is opened.
+pub fn Notebook.open_number(self) -> Int { @places.number_at(@open) }
+
 // The position tells apart lines that are alike.
 fn Notebook.locate(self, seen: Entry, seen_at: Int) -> Int? {
   if @entries.get(seen_at) == seen { seen_at } else { try @entries.find(seen) }

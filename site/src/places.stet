@@ -20,6 +20,11 @@ fn numbers_in(places: [Place]) -> List<Int> {
   places.filter_map(place => if place is :line(number) { some(number) } else { none })
 }
 
+pub fn Places.number_at(self, position: Int) -> Int {
+  numbers = numbers_in(@listed)
+  numbers.get(position) else (@next + position - numbers.size)
+}
+
 fn Place.number(self) -> Int {
   match self {
     :line(number) => number

@@ -5,14 +5,28 @@ import ./desk
 import ./terms { answers_in }
 
 pub view Slip() {
-  <section class="slip" id="slip" aria-label="From the script">
+  // If the field that she's in were just replaced, her next letters would answer questions.
+  task keep_focus {
+    restart on desk.slip_key
+
+    for (id, has_focus) in Window.find("#slip :is(input, textarea)", "id") {
+      if has_focus { Window.focus(id) }
+    }
+  }
+
+  <section class="slip" id="slip" aria-label="From the script" key={desk.slip_key}>
     <label>
       "Speaker"
-      <input value={desk.cue.speaker} on.input={desk.set_cue(Cue { ..desk.cue, speaker: value })}/>
+      <input
+        id="speaker"
+        value={desk.cue.speaker}
+        on.input={desk.set_cue(Cue { ..desk.cue, speaker: value })}
+      />
     </label>
     <label>
       "Direction"
       <input
+        id="direction"
         value={desk.cue.direction}
         on.input={desk.set_cue(Cue { ..desk.cue, direction: value })}
       />
@@ -20,6 +34,7 @@ pub view Slip() {
     <label>
       "Where"
       <input
+        id="location"
         value={desk.cue.location}
         on.input={desk.set_cue(Cue { ..desk.cue, location: value })}
       />

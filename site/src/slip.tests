@@ -84,7 +84,7 @@ test "however another line comes to be open, undoing and redoing typing leave ev
     ("type, Remove line 2", ""),
     ("type, Clear notebook", ""),
     ("type, add a script", ""),
-    ("Clear notebook, type, add a script", ""),
+    ("Clear notebook, Dismiss, type, add a script", ""),
     ("Clear notebook, type, Undo", ""),
     ("Next line, Next unfinished, Start again, type, Next line", ""),
     ("type", "open line 1"),
@@ -137,7 +137,7 @@ test "she can type on in the same field when Undo brings back a cleared notebook
   tab = open_triplets()
   tab.click("Clear notebook")
   make_history(tab)
-  for key in ["f8", "enter", "end", "a"] { tab.press(key) }
+  for key in ["f8", "enter", "a"] { tab.press(key) }
   expect tab.value("The line") == "No.a"
 }
 
