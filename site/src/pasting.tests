@@ -1,4 +1,4 @@
-import test_tabs { BrowserTab, css, open_tab }
+import test_tabs { BrowserTab, css, open_blank_tab, open_tab, wait }
 import ./questions { listed }
 import ./reading { lighthouse }
 
@@ -153,4 +153,24 @@ test "two tabs that each have a script ready add both" {
   preview(other, "MARA: Two")
   for tab in [one, other] { tab.click("Add to notebook") }
   for tab in [one, other] { expect tab.texts(css(".words")) == ["One", "Two"] }
+}
+
+pub fn open_window(width: Int, height: Int) -> BrowserTab {
+  tab = open_blank_tab()
+  tab.resize(width, height)
+  tab.set_reduced_motion(true)
+  tab.visit("/")
+  tab
+}
+
+test "after a clear, a script can be added, and the clear can still be undone" {
+  set_time_limit(120s)
+  (width, height) = each((1366, 768), (1280, 720), (1536, 730), (1024, 768), (390, 844), (320, 568))
+  tab = open_window(width, height)
+  add_script(tab, first_script)
+  tab.click("Clear notebook")
+  add_script(tab, guards_script)
+  wait(600ms)
+  tab.click("Undo")
+  expect tab.texts(css(".words")) == ["Mara?", "In here.", "One.", "Two.", "Three."]
 }
