@@ -174,3 +174,37 @@ test "after a clear, a script can be added, and the clear can still be undone" {
   tab.click("Undo")
   expect tab.texts(css(".words")) == ["Mara?", "In here.", "One.", "Two.", "Three."]
 }
+
+// Pointing fails if anything else is at that point.
+fn expect_uncovered(tab: BrowserTab, target: Str) {
+  tab.hover(target)
+  box = tab.bounding_box(target)
+  for x in [2.0, box.width / 2.0, box.width - 2.0] {
+    for y in [2.0, box.height - 2.0] { tab.point_at(target, x, y) }
+  }
+}
+
+test "no notice covers a dialog's controls, whatever the notices and the window" {
+  set_time_limit(120s)
+  tab = open_window(1920, 1080)
+  tab.set_storage_full(true)
+  for _ in 0..6 {
+    for label in ["Thought", "Next line", "Clear notebook"] { tab.click(label) }
+  }
+
+  (opener, controls) = each(
+    ("Paste a script", "Close, No direction means plain speech, Add to notebook"),
+    ("Look closer: Burst", "Close, Save the balloon as SVG"),
+  )
+
+  tab.press_in(opener, "enter")
+  if opener == "Paste a script" { tab.paste("The script", guards_script) }
+  for (width, height) in [(320, 568), (320, 1080), (640, 568), (1024, 768), (1920, 568)] {
+    tab.resize(width, height)
+    for control in controls.split_text(", ") { expect_uncovered(tab, control) }
+  }
+
+  tab.press("escape")
+  expect tab.count(css(".toast", showing: "The notebook was cleared.")) == 6
+  expect tab.is_visible("Your changes couldn't be saved on this device.")
+}
