@@ -222,6 +222,8 @@ tested, with a small, strict reader of the tests' own.
 - Next unfinished is offered beside a name or a note, in a window of any size.
 - Clear notebook clears all that's saved, whichever tab wrote it. Its Undo stays until you dismiss it,
   reload or leave the page.
+- Notices are hidden while Paste a script or a closer look is open, so that they cover none of its
+  controls. The ten seconds for undoing a removal still run meanwhile.
 
 ## The code, in site/src
 

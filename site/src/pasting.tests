@@ -208,3 +208,11 @@ test "no notice covers a dialog's controls, whatever the notices and the window"
   expect tab.count(css(".toast", showing: "The notebook was cleared.")) == 6
   expect tab.is_visible("Your changes couldn't be saved on this device.")
 }
+
+test "a double click on Add to notebook doesn't press the Undo that comes back in its place" {
+  tab = open_window(1024, 768)
+  for label in ["Next line", "Clear notebook"] { tab.click(label) }
+  preview(tab, guards_script)
+  tab.double_click("Add to notebook")
+  expect tab.texts(css(".words")) == ["One.", "Two.", "Three."] and tab.is_visible("Undo")
+}

@@ -84,7 +84,7 @@ test "however another line comes to be open, undoing and redoing typing leave ev
     ("type, Remove line 2", ""),
     ("type, Clear notebook", ""),
     ("type, add a script", ""),
-    ("Clear notebook, Dismiss, type, add a script", ""),
+    ("Clear notebook, type, add a script", ""),
     ("Clear notebook, type, Undo", ""),
     ("Next line, Next unfinished, Start again, type, Next line", ""),
     ("type", "open line 1"),
