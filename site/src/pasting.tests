@@ -216,3 +216,29 @@ test "a double click on Add to notebook doesn't press the Undo that comes back i
   tab.double_click("Add to notebook")
   expect tab.texts(css(".words")) == ["One.", "Two.", "Three."] and tab.is_visible("Undo")
 }
+
+test "characters that she can't see hide no heading or cue" {
+  tab = open_tab("/")
+  preview(
+    tab,
+    "PAGE ONE\nMARA: Who's there?\n\u{c}PAGE TWO\n\u{a0}Panel 1\n\u{200b}CAPTION: Dawn.\u{a0}\n"
+      + "JONAS: Quoi\u{a0}?",
+  )
+  expect tab.texts(css(".found")) == ["3 balloons, 3 headings and 0 lines left out"]
+  tab.click("Add to notebook")
+  expect tab.texts(css(".result")) == ["Speech balloon", "Caption", "Speech balloon"]
+  expect read_notebook(tab) == [
+    "Page 1|MARA||Who's there?|{plain}",
+    "Page 2, panel 1|CAPTION||Dawn.|Neither: it’s narration",
+    "Page 2, panel 1|JONAS||Quoi\u{a0}?|{plain}",
+  ]
+}
+
+test "the line breaks of a PDF or an email are read as ordinary ones" {
+  tab = open_tab("/")
+  preview(tab, "MARA: One.\u{b}JONAS: Two\u{2028}more.\u{2029}GUARD: Three\n\u{c}and four.")
+  expect tab.texts(css(".found")) == ["3 balloons, 0 headings and 0 lines left out"]
+  tab.click("Add to notebook")
+  expect read_notebook(tab)
+    == ["|MARA||One.|{plain}", "|JONAS||Two\nmore.|{plain}", "|GUARD||Three\nand four.|{plain}"]
+}
