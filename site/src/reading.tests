@@ -114,3 +114,44 @@ test "however muddled a text is, every line is accounted for" (picks: List<u8>, 
     if passage.kind is :balloon(cue) { expect passage.lines.join("\n").ends_with(cue.wording) }
   }
 }
+
+// Unicode's white space, apart from the line feed, and the zero-width space.
+const unseen: List<Char> = "\t\u{b}\u{c}\r \u{85}\u{a0}\u{1680}\u{2000}\u{2001}\u{2002}\u{2003}\u{2004}\u{2005}\u{2006}\u{2007}\u{2008}\u{2009}\u{200a}\u{200b}\u{2028}\u{2029}\u{202f}\u{205f}\u{3000}".chars.list()
+
+const breaks: List<Char> = ['\u{b}', '\u{c}', '\u{2028}', '\u{2029}']
+
+fn pick_from(characters: [Char], picks: [u8]) -> Text {
+  Text.from_chars(picks.map(pick => characters[Int(pick) % characters.size]))
+}
+
+// Each line's end has something unseen before it and after it, and may be another kind of break.
+type Ending { before: List<u8>, other_break: u8?, after: List<u8> }
+
+test "a script reads the same, whatever is unseen at its lines' ends, and whatever breaks them" (
+  endings: [Ending; 16],
+) {
+  spaces = unseen.filter(it => not breaks.has(it))
+  lines = lighthouse.lines()
+  var script = pick_from(unseen, endings[15].after)
+  for at, line in lines {
+    Ending { before, other_break, after } = endings[at]
+
+    // Another kind of break counts only between two things that she can see.
+    if other_break is some(pick) and line != "" and lines.get(at + 1) is some(next) and next != "" {
+      script += "{line}{pick_from(spaces, before)}{pick_from(breaks, [pick])}"
+      script += pick_from(spaces, after)
+    } else {
+      script += "{line}{pick_from(unseen, before)}\n{pick_from(unseen, after)}"
+    }
+  }
+
+  expect read_script(script) == read_script(lighthouse)
+}
+
+test "within the wording a break is an ordinary one, two leave a blank line, and other spaces stay" {
+  for it in unseen {
+    (once, twice) = (cues_in("MARA: a{it}b"), cues_in("MARA: a{it}{it}b"))
+    expect (once + twice).map(cue => cue.wording)
+      == if breaks.has(it) { ["a\nb", "a"] } else { ["a{it}b", "a{it}{it}b"] }
+  }
+}
