@@ -27,7 +27,10 @@ stet release        # writes the site to site/dist
 
 ## How a script is read
 
-Spaces and tabs at each text line's ends are dropped.
+White space of every kind, and the zero-width space U+200B, are dropped at each text line's ends.
+After that, a form feed, a vertical tab, U+2028 or U+2029 within one is a line break, and the new
+lines' ends are trimmed too. Other spaces stay as they are. Text typed into The line isn't trimmed or
+cut in this way.
 
 - A **heading** is "Page" or "Panel" and a number, or a spread like "PAGES 6-7", in any case,
   followed by nothing or by punctuation and any text. Numbers are digits, or words from "one" to

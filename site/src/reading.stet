@@ -1,4 +1,5 @@
 // Reads a pasted script into its balloons, its headings and what's left out.
+import unicode
 import ./cue { Cue, is_visible }
 import ./cue_line { CueLine }
 import ./headings { Heading, Location }
@@ -23,10 +24,23 @@ spec fn is_taken_from(cue: Cue, lines: [Text]) -> Bool {
       }
 }
 
-const spaces_and_tabs = ascii_set(" \t")
+pub fn read_script(script: Str) -> List<Passage> { read_lines(text_lines(script)) }
 
-pub fn read_script(script: Str) -> List<Passage> {
-  read_lines(script.lines().map(line => "{line.trim_chars(spaces_and_tabs)}"))
+// A line is trimmed before it's cut, or a form feed at its start would make a blank line, which
+// would end the balloon above.
+fn text_lines(script: Str) -> List<Text> {
+  script.lines().flat_map(line => {
+    unicode.split_where(trim_unseen(line), is_line_break).map(part => "{trim_unseen(part)}")
+  })
+}
+
+fn trim_unseen(line: Str) -> Str {
+  unicode.trim_where(line, it => it.is_space() or it == '\u{200b}')
+}
+
+// Text from a PDF or an email may have these.
+fn is_line_break(character: Char) -> Bool {
+  character is '\u{b}' | '\u{c}' | '\u{2028}' | '\u{2029}'
 }
 
 fn read_lines(lines: [Text]) -> List<Passage> {

@@ -29,20 +29,24 @@ test "a script is read into balloons, whichever line endings it has" {
 }
 
 test "all of a sound effect is left out, and so is a cue without wording" {
-  script = "MARA: Hush.\nSFX (off): KRAK\nBOOM\nMARA:\n\nHello?\nJONAS: \u{200b}"
+  script = "MARA: Hush.\nSFX (off): KRAK\nBOOM\nMARA:\n\nHello?\nJONAS: \u{200b}\nIVO: \u{ad}"
   expect cues_in(script) == [Cue { speaker: "MARA", wording: "Hush." }]
   expect lines_of(:left_out, read_script(script))
-    == ["SFX (off): KRAK", "BOOM", "MARA:", "Hello?", "JONAS: \u{200b}"]
+    == ["SFX (off): KRAK", "BOOM", "MARA:", "Hello?", "JONAS:", "IVO: \u{ad}"]
 }
 
 test "a heading in capitals isn't a cue" { expect cues_in("PANEL 1: A STAIR\nIt's dark.") == [] }
 
-test "only spaces and tabs are dropped, and a line with nothing to see in it is blank" {
-  expect cues_in("\u{feff}MARA: One  \t two\u{a0}\n \u{3000}three\n\u{a0}\u{200b}\nShe goes.")
-    == [Cue { speaker: "MARA", wording: "One  \t two\u{a0}\n\u{3000}three" }]
+test "only the spaces at a line's ends are dropped, and a line with nothing to see in it is blank" {
+  expect cues_in("\u{feff}MARA: One  \t two\u{a0}\n \u{3000}three\n\u{a0}\u{ad}\u{200b}\nShe goes.")
+    == [Cue { speaker: "MARA", wording: "One  \t two\nthree" }]
 }
 
 type Piece = page(u8) | panel(u8) | speech(Text) | bare_cue | sound | prose(Text) | blank
+
+fn on_one_line(words: Str) -> Text {
+  Text.from_chars(words.chars.list().map(it => if it == '\n' or breaks.has(it) { ' ' } else { it }))
+}
 
 // This writes a script a line at a time, and so knows what it says without reading it.
 test "any script is read as it was written" (pieces: List<Piece>) {
@@ -52,10 +56,10 @@ test "any script is read as it was written" (pieces: List<Piece>) {
     line: Text = match piece {
       :page(number) => "PAGE {number}: NIGHT"
       :panel(number) => "panel {number}"
-      :speech(words) => "{at}. MARA (off): “{words.replace("\n", " ")}”"
+      :speech(words) => "{at}. MARA (off): “{on_one_line(words)}”"
       :bare_cue => "MARA (off):"
       :sound => "SFX: BANG"
-      :prose(words) => "and {words.replace("\n", " ")}."
+      :prose(words) => "and {on_one_line(words)}."
       :blank => ""
     }
 
@@ -65,7 +69,7 @@ test "any script is read as it was written" (pieces: List<Piece>) {
       :page(number) => (page, panel) = ("Page {number}", "")
       :panel(number) => panel = if page == "" { "Panel {number}" } else { ", panel {number}" }
       :speech(words) => {
-        wording = "“{words.replace("\n", " ")}”"
+        wording = "“{on_one_line(words)}”"
         cues.push(Cue { wording, speaker: "MARA", direction: "off", location })
       }
       :bare_cue if pieces.get(at + 1) is some(:prose(_)) =>
@@ -98,6 +102,8 @@ const scraps: List<Text> = [
   ")",
   " ",
   "\u{a0}",
+  "\u{200b}",
+  "\u{c}",
   "1",
   ".",
   "-",
@@ -109,7 +115,16 @@ const scraps: List<Text> = [
 test "however muddled a text is, every line is accounted for" (picks: List<u8>, tail: Text) {
   script = picks.map(pick => scraps[Int(pick) % scraps.size]).join("") + tail
   passages = read_script(script)
-  expect passages.sum(it => it.lines.size) == script.lines().count(line => is_visible(line))
+  var broken = copy script
+  for it in breaks { broken = broken.replace("{it}", "\n") }
+  lines = broken.lines().filter(line => is_visible(line))
+  kept = passages.flat_map(it => it.lines)
+  expect kept.size == lines.size
+  for at, line in lines {
+    (before, after) = line.cut_text(kept[at])
+    expect after is some(rest) and "{before}{rest}".chars.all(it => unseen.has(it))
+  }
+
   for passage in passages {
     if passage.kind is :balloon(cue) { expect passage.lines.join("\n").ends_with(cue.wording) }
   }
