@@ -242,3 +242,38 @@ test "the line breaks of a PDF or an email are read as ordinary ones" {
   expect read_notebook(tab)
     == ["|MARA||One.|{plain}", "|JONAS||Two\nmore.|{plain}", "|GUARD||Three\nand four.|{plain}"]
 }
+
+fn close(tab: BrowserTab, way: Str) {
+  match way {
+    "outside" => {
+      tab.point_at(css("html"), 2.0, 2.0)
+      tab.pointer_down()
+      tab.pointer_up()
+    }
+    "escape" => tab.press("escape")
+    else => tab.click("Close")
+  }
+
+  expect tab.count(css("dialog")) == 0
+}
+
+const plain_box = "No direction means plain speech"
+
+test "however she closes it, the text and the box are kept until the script is added" {
+  script = "MARA: Hello.\nJONAS: Hi."
+  tab = open_tab("/")
+  preview(tab, script)
+  tab.click(plain_box)
+  for way in ["escape", "Close", "outside"] {
+    close(tab, way)
+    expect tab.value("The line") == "Is anybody still down there?" and tab.count(css(".entry")) == 0
+    tab.click("Paste a script")
+    expect tab.value("The script") == script and not tab.is_checked(plain_box)
+    expect tab.texts(css(".taken .text")) == ["Hello.", "Hi."]
+  }
+
+  tab.click("Add to notebook")
+  expect tab.texts(css(".counts")) == ["0 named, 0 queried, 2 unfinished"]
+  tab.click("Paste a script")
+  expect tab.value("The script") == "" and tab.is_checked(plain_box)
+}
