@@ -277,3 +277,30 @@ test "however she closes it, the text and the box are kept until the script is a
   tab.click("Paste a script")
   expect tab.value("The script") == "" and tab.is_checked(plain_box)
 }
+
+test "whatever she does while it's closed, it opens as she left it" {
+  set_time_limit(120s)
+  (tab, other) = (open_tab("/"), open_tab("/"))
+  var script = "", is_ticked = true
+  tab.click("Paste a script")
+  for way in ["escape", "Close", "outside"] {
+    for meanwhile in ["ctrl+z", "Next line", "Clear notebook", "another tab's script"] {
+      // This has no cue, and spaces at its ends, and is kept all the same.
+      mending = " {way}, {meanwhile} \n"
+      tab.paste("The script", mending)
+      tab.click(plain_box)
+      (script, is_ticked) = (script + mending, not is_ticked)
+      close(tab, way)
+      match meanwhile {
+        "ctrl+z" => tab.press(meanwhile)
+        "another tab's script" => add_script(other, "IVO: Mine.")
+        else => tab.click(meanwhile)
+      }
+
+      wait(600ms)
+      tab.click("Paste a script")
+      expect tab.value("The script") == script and tab.is_checked(plain_box) == is_ticked
+      tab.press("ctrl+end")
+    }
+  }
+}
