@@ -14,9 +14,10 @@ written in Stet, whose pages are experimental, and has only been tried in Chromi
    several, copy the note, and change those answers when the writer replies.
 4. **Next line** starts another. Your lines stay in a notebook in this browser, and their queries
    can be copied as one note.
-5. **Paste a script** previews a whole script, and adds its balloons to the notebook. **Next
-   unfinished** goes round those that still have a question, and is offered beside a finished line's
-   result too. **Clear notebook** leaves one blank line, and can be undone.
+5. **Paste a script** previews a whole script, and adds its balloons to the notebook. If you close
+   it, its text and tick box are kept until you add the script or reload. **Next unfinished** goes
+   round the lines that still have a question, and is offered beside a finished line's result too.
+   **Clear notebook** leaves one blank line, and can be undone.
 
 ```sh
 stet run --watch    # serves the page, and needs Node 22.15 or later

@@ -7,14 +7,18 @@ import ./reading { Passage, cues_of, lines_of, read_script }
 
 const example_cue = "MARA (off, faint): Is anybody down there?"
 
+// These outlast the dialog, so that closing it loses none of her mending.
+var draft = ""
+var is_plain_by_default = true
+
 pub view Pasting(on.close) {
-  var script = ""
-  var is_plain_by_default = true
-  live passages = read_script(@script)
+  live passages = read_script(@draft)
   live cues = cues_of(@passages)
 
   fn add() {
     desk.add_lines(@cues.map(cue => Entry.pasted(cue, @is_plain_by_default)))
+    @draft = ""
+    @is_plain_by_default = true
     on.close()
   }
 
@@ -31,7 +35,7 @@ pub view Pasting(on.close) {
         placeholder="PAGE FOUR\nPanel 1\n1. {example_cue}"
         spellcheck="false"
         autofocus
-        value={edit @script}
+        value={edit @draft}
       ></textarea>
       <section class="preview" aria-label="Preview" tabindex="0">
         <p class="found" role="status">
@@ -43,7 +47,7 @@ pub view Pasting(on.close) {
             "{lines_of(:left_out, @passages).size.with_noun("line", "lines")} left out"
           }
         </p>
-        if @cues.is_empty() and not @script.is_empty() { <NoBalloons/> }
+        if @cues.is_empty() and not @draft.is_empty() { <NoBalloons/> }
         <ol>
           for at, passage in @passages key at { <Previewed passage={passage}/> }
         </ol>

@@ -246,7 +246,7 @@ test "the line breaks of a PDF or an email are read as ordinary ones" {
 fn close(tab: BrowserTab, way: Str) {
   match way {
     "outside" => {
-      tab.point_at(css("html"), 2.0, 2.0)
+      tab.point_at(css("dialog"), -5.0, -5.0)
       tab.pointer_down()
       tab.pointer_up()
     }
