@@ -45,7 +45,21 @@ cut in this way.
 So "McCOY: Hello.", "MARA:Hello.", "MARA (off) (faint): Hello." and a screenplay's name with no colon
 aren't cues, and nor is a name in a writing system that has no capitals. Straight after a balloon,
 such a line is more of its wording, as a description would be. A line of dialogue that looks like a
-heading or a cue is taken for one. The preview shows all of this, and the text can be mended there.
+heading or a cue is taken for one. The preview shows all of this, but doesn't flag it, and the text
+can be mended there. These have to be mended too:
+
+| Text | How it's read |
+|-|-|
+| `JONAS (OFF) (CONT'D):` | The speaker is "JONAS (OFF)", so nothing says that he's out of the panel |
+| `JONAS (O.P.):` | That isn't one of the terms below, so it gives no answer |
+| `JONAS [OFF]:`, `JONAS OFF:` | All of it is the speaker, so it's plain speech |
+| `CAPTION (MARA):`, `CAPTION (CONT'D):` | It's unfinished, and The rest is ordinary makes it a Speech balloon |
+| `1) CAPTION:`, `CAPTION 2:`, `2) SFX:` | The number is part of the speaker, so it's plain speech |
+| `MARA: (whisper) In here.` | It's plain speech, and "(whisper)" is lettered |
+| `PAGE 8, PANEL 2` | It's just Page 8 |
+| `PAGES 6 AND 7` | It isn't a heading, so what follows stays on the page before |
+
+Plain speech arrives named Speech balloon while the box is ticked, so Next unfinished passes it by.
 
 Each comma-separated part of a direction that is wholly one of these terms, in any case, gives its
 answers. Where parts disagree, that question stays unanswered.
@@ -69,7 +83,7 @@ unless you untick "No direction means plain speech". Both behave as if you had a
 
 The proofs cover the rules, and not the page round them. It's only tested that the page hands them
 what you typed or clicked, that they always finish, and that it shows and saves their results.
-Telling whether a line is blank is only tested too. [REVIEWS.md](REVIEWS.md) lists the known bugs.
+Telling whether a line is blank is only tested too.
 
 **An unknown answer never eliminates a treatment.** This is proved, for a new answer and a changed
 one. It's also proved that if your answers are true to what the writer meant, the house style's
@@ -84,7 +98,8 @@ you gave or changed them, if the direction answered the same questions.
 
 **A direction's answers are never forgotten because another answer changed.** They're listed first,
 and marked "from the direction". One that you change loses its mark, and Back and Start again remove
-them like any others. The other rules hold wherever answers came from.
+them like any others. Retyping the Direction field leaves them and their marks as they are, until
+you press Use the direction. The other rules hold wherever answers came from.
 
 - It's proved that they all count at once, and that parts which disagree give no answer to that
   question.
@@ -180,6 +195,8 @@ both act on the newest saved notebook is only tested, and the lack of a lock app
 file. It stays until you dismiss it or leave the page. You can work meanwhile, and your first change
 saves a new notebook in the old one's place, if storage has room to keep the old text aside too.
 Damage that comes while the page is open is also reported. The notice and its file are only tested.
+Damage that leaves valid JSON may go unreported: a line whose "wording" is misspelled opens with no
+words.
 
 **A saved file can be opened.** The file goes through a filter, which is proved to leave no
 character that XML forbids, and to change no other. That the whole file is well formed is only
@@ -216,8 +233,9 @@ tested, with a small, strict reader of the tests' own.
   "No page or panel" if it follows one that has one.
 - A script replaces a blank line only if nothing at all has been typed or answered on it.
 - Each script starts with no page or panel, and with the plain speech box ticked.
-- A spread needs "Pages" and a dash, so "Page 6-7" is page 6, and "Pages 6 and 7" isn't a heading.
-  "Twenty two" is read as "twenty-two".
+- A spread needs "Pages" and a dash, so "Page 6-7" is page 6. "Twenty two" is read as "twenty-two".
+- Other invisible characters, such as a soft hyphen or a direction mark, stay at a text line's ends,
+  and can still hide a heading.
 - Only the very names SFX, CAP and CAPTION are special, so "SFX 2" is a speaker. Empty parentheses
   are no direction.
 - A direction may be typed with its parentheses. Choosing a marked answer again keeps its mark.
@@ -249,3 +267,4 @@ leaves unicode/wrapping, which fills rows to one width and collapses spaces.
 
 Timed by hand, a keystroke takes about 40 ms with one line in the notebook, and 55 ms with 600. The
 list draws every row, since `row_height` saved only 5 ms, and would hide rows from Find on a phone.
+A whole book in The line stalls the page: 5,000 words took 4 seconds to paste, and 20,000 took 30.

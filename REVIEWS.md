@@ -1,5 +1,8 @@
 # Reviews
 
+The bugs below have been fixed. The owner has answered the questions, and README.md gives the rules
+and limits that came of them.
+
 ## 2027-01-08, of commit 7c08c32
 
 Two bugs, both seen in the built page, in Chromium, with one tab.
