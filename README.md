@@ -176,8 +176,10 @@ of accents. No test sees that ink, which was measured by hand with the DejaVu an
 added, removed or undone since. It's proved that Undo adds just that line, and leaves the others in
 their order. Its place is only tested, against a model, over drawn moves in one tab and in two.
 
-- If there's no way to tell its place, it goes before the first line that's newer, or else last. That
-  happens if a tab has cleared the notebook since, and not undone that, or what's saved was replaced.
+- There's no way to tell its place if any tab has since cleared the notebook and not undone that, or
+  if what's saved has been damaged. Lines are numbered as they're added, and it then goes before the
+  first with a higher number, or else last. After a clear, that's before all that's been written
+  since.
 - Undoing a clear puts its lines before all that the notebook then has, even such a line.
 
 **Nothing pasted is silently lost or altered.** It's proved that each text line that isn't blank is

@@ -35,9 +35,8 @@ pub var reopened: Question? = none
 // The move under her pointer. The plate fades whatever it would rule out.
 var considered: Move? = none
 
-// The browser keeps a history of typing for as long as a field lasts, and Ctrl+Z would replay it on
-// whatever line the field then shows. So the slip's key changes when she leaves one that she typed
-// on.
+// A field keeps its history of typing, and Ctrl+Z would replay that on whatever line it then shows.
+// So the slip's key changes, which gives it new fields, when she leaves the line that she typed on.
 var typed_on: Int? = none
 var typed_key = 0
 pub live slip_key = if @typed_on == @notebook.open_number() { @typed_key } else { @typed_key + 1 }

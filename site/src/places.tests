@@ -125,6 +125,23 @@ test "a notebook that was saved without places, or with ones that don't fit, kee
   expect wordings_in(notebook) == ["b", "c", "d"]
 }
 
+test "if the numbering has started again, the lines that come back share no number with others" {
+  var before = Notebook(sample), since = Notebook(sample)
+  before.add([worded("a"), worded("b"), worded("c")])
+  removal = before.remove(worded("b"), 1) else panic("it's there")
+  since.add([worded("x"), worded("y"), worded("z")])
+  since.restore(before.clear())
+  _ = since.put_back(worded("b"), removal.gap)
+  expect wordings_in(since) == ["a", "b", "c", "x", "y", "z"]
+  var numbers = Set<Int>()
+  for at, entry in copy since.entries {
+    since.turn_to(entry, at)
+    numbers.add(since.open_number())
+  }
+
+  expect numbers.size == 6
+}
+
 // The offer to undo a removal lasts ten seconds, which is time for 15 moves.
 fn draw_session(seed: u64) -> List<(Int, Move)> {
   var rng = random.new(seed)
