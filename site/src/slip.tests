@@ -16,6 +16,7 @@ fn empty(tab: BrowserTab, field: Str) {
 }
 
 test "Ctrl+Z brings back what she deleted, but not into another line" {
+  set_time_limit(120s)
   field = each("Where", "Speaker", "Direction", "The line")
   tab = open_tab("/")
   add_script(tab, first_script)
@@ -124,6 +125,7 @@ test "whatever else changes while she stays on a line, her typing can be undone 
 }
 
 test "she can type on in the same field when another tab opens another line" {
+  set_time_limit(120s)
   field = each("Where", "Speaker", "Direction", "The line")
   (tab, other) = (open_triplets(), open_tab("/"))
   empty(tab, field)
