@@ -1,4 +1,5 @@
 import test_tabs { css, open_blank_tab, open_tab }
+import ./helpers { paste_line, unknown }
 
 with test_tabs
 
@@ -25,7 +26,7 @@ test "each answer says what it would leave, and then leaves that" {
 
 test "the key carries on past an unknown, and says what it's supposing" {
   tab = open_tab("/")
-  tab.click("The script doesn’t say")
+  tab.click(unknown)
   expect tab.count(css(".standing")) == 14
   tab.click("In the panel")
   expect tab.texts(css(".supposing")) == ["Supposing it’s spoken aloud…"]
@@ -57,7 +58,7 @@ test "Back takes off one answer, and Start again takes them all but keeps the li
 
 test "a double click gives one answer" {
   tab = open_tab("/")
-  tab.double_click("The script doesn’t say")
+  tab.double_click(unknown)
   expect tab.count(css(".given")) == 1
 }
 
@@ -89,7 +90,7 @@ test "pointing at an answer fades just what it would rule out" {
   tab.click("Thought")
   tab.hover("In the panel")
   expect tab.texts(css(".doubtful .name")) == ["Inner-voice box"]
-  tab.hover("The script doesn’t say")
+  tab.hover(unknown)
   expect tab.count(css(".doubtful")) == 0
   tab.hover("In the panel")
   tab.hover(css("h1"))
@@ -110,7 +111,7 @@ test "a blank line gets stand-in words, which the note doesn't quote" {
   tab = open_tab("/")
   tab.type("The line", " \n ")
   expect tab.attribute(css(".as-burst"), "aria-label") == "Burst: Your words go here."
-  for label in ["Thought", "The script doesn’t say", "Nobody hears it"] { tab.click(label) }
+  for label in ["Thought", unknown, "Nobody hears it"] { tab.click(label) }
   expect tab.has_text(css(".note"), "Is Mara") and not tab.has_text(css(".note"), "“")
 }
 
@@ -121,7 +122,6 @@ test "clicking and typing at random never breaks the page" {
 
 test "a line with nothing to see in it is blank too" {
   tab = open_tab("/")
-  tab.type("The line", "")
-  tab.paste("The line", "\u{200b} \u{200e}\u{ad}")
+  paste_line(tab, "\u{200b} \u{200e}\u{ad}")
   expect tab.attribute(css(".as-burst"), "aria-label") == "Burst: Your words go here."
 }

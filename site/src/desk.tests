@@ -1,4 +1,5 @@
 import test_tabs { BrowserTab, css, open_tab, wait }
+import ./helpers { short_cut, unknown }
 
 with test_tabs
 
@@ -6,10 +7,10 @@ test "the line and its answers outlast a reload" {
   tab = open_tab("/")
   tab.type("The line", " Two  spaces\nand a break ")
   tab.click("Thought")
-  tab.click("The script doesn’t say")
+  tab.click(unknown)
   tab.reload()
   expect tab.value("The line") == " Two  spaces\nand a break "
-  expect tab.texts(css(".given")) == ["Thought", "The script doesn’t say"]
+  expect tab.texts(css(".given")) == ["Thought", unknown]
 }
 
 test "a question that's reopened closes if another tab takes it away" {
@@ -59,7 +60,7 @@ test "changing each answer to an unknown takes no specimen off the plate" {
   for (question, count) in [("delivery", 4), ("place", 8), ("route", 10), ("voice", 14)] {
     before = tab.texts(css(".standing .name"))
     tab.click(css("[aria-label^='Change {question}']"))
-    tab.click("The script doesn’t say")
+    tab.click(unknown)
     after = tab.texts(css(".standing .name"))
     expect after.size == count and before.all(name => after.has(name))
   }
@@ -181,7 +182,7 @@ test "in a tab that missed a turn, The rest is ordinary finishes just the line t
   save_unheard(tab, ["No", "No"], 1)
   tab.reload()
   save_unheard(tab, ["No", "No", "Three"], each(0, 2))
-  tab.click("The rest is ordinary")
+  tab.click(short_cut)
   expect tab.texts(css(".result")) == ["Unfinished", "Speech balloon", "Unfinished"]
 }
 
@@ -191,16 +192,16 @@ test "The rest is ordinary doesn't write over an answer that another tab has jus
   tab.reload()
   narrated = `{"entries":[{"cue":{"wording":"One"},"answers":[{"known":"narrated"}]}],"open":0}`
   tab.store(:unsent, "notebook", narrated, is_heard: false)
-  tab.click("The rest is ordinary")
+  tab.click(short_cut)
   expect tab.texts(css(".words, .result")) == ["One", "Caption", "One", "Speech balloon"]
 }
 
-test "nor does it finish a line that's alike in place of the one that the other tab answered" {
+test "The rest is ordinary doesn't finish a line that's alike in place of the one that the other tab answered" {
   tab = open_tab("/")
   save_unheard(tab, ["No", "No"], 0)
   tab.reload()
   entries = `{"cue":{"wording":"No"},"answers":[{"known":"narrated"}]},{"cue":{"wording":"No"}}`
   tab.store(:unsent, "notebook", `{"entries":[` + entries + `],"open":0}`, is_heard: false)
-  tab.click("The rest is ordinary")
+  tab.click(short_cut)
   expect tab.texts(css(".result")) == ["Caption", "Unfinished", "Speech balloon"]
 }

@@ -5,6 +5,7 @@ import unicode
 import ./enclosing { encloses }
 import ./geometry { Point, Rect }
 import ./field_notes
+import ./helpers { paste_line, unknown }
 import ./proofreader { InkedRow, as_seen, proofread, read_type }
 
 with test_tabs
@@ -95,7 +96,7 @@ fn reaches_border(tab: BrowserTab, treatment: Treatment) -> Bool {
 test "just the off-panel tails run to the border, wherever she says that the speaker is" {
   tab = open_tab("/")
   tab.click("Spoken aloud")
-  tab.click(each("In the panel", "Out of the panel", "The script doesn’t say"))
+  tab.click(each("In the panel", "Out of the panel", unknown))
   expect Treatment.all.filter(treatment => reaches_border(tab, treatment))
     == [:off_panel, :off_panel_burst, :off_panel_song]
 
@@ -175,8 +176,7 @@ fn read_back(tab: BrowserTab, within: Str, treatment: Treatment) -> Text {
 
 fn open_with_line(wording: Str) -> BrowserTab {
   tab = open_tab("/")
-  tab.type("The line", "")
-  tab.paste("The line", wording)
+  paste_line(tab, wording)
   tab
 }
 
@@ -307,8 +307,7 @@ test "every row runs the way that its sentence does, wherever a foreign word fal
     ("مرحبا", "1234567?!", "rtl"),
   ] {
     for at in 1..6 {
-      tab.type("The line", "")
-      tab.paste("The line", "“2 " + "{native} ".repeat(at) + foreign + " {native}".repeat(5 - at))
+      paste_line(tab, "“2 " + "{native} ".repeat(at) + foreign + " {native}".repeat(5 - at))
       directions = row_directions(tab)
       expect directions.size > 1 and directions.all(it => it == direction)
       frame = tab.bounding_box(css(".as-caption .outline"))

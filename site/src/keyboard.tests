@@ -1,5 +1,5 @@
 import test_tabs { css, open_tab }
-import ./questions { listed, promised, short_cut }
+import ./helpers { listed, promised, short_cut, unknown }
 
 with test_tabs
 
@@ -10,7 +10,7 @@ test "letters answer questions, except while she's typing the line" {
   tab.click("Spoken aloud")
   for key in ["e", "b", "a", "e"] { tab.press(key) }
   expect tab.texts(css(".given"))
-    == ["Spoken aloud", "Out of the panel", "Through the open air", "The script doesn’t say"]
+    == ["Spoken aloud", "Out of the panel", "Through the open air", unknown]
 }
 
 test "Escape leaves a reopened answer as it was" {

@@ -1,13 +1,15 @@
 import json
-import test_tabs { BrowserTab, css, open_blank_tab, open_tab, wait }
+import test_tabs { BrowserTab, css, open_tab, wait }
+import ./helpers {
+  add_script, listed, open_line, open_window, open_with_lines, read_notebook, short_cut, undo,
+  unknown,
+}
 import ./notebook { Entry, Notebook }
-import ./pasting { add_script, first_script, guards_script, open_line, read_notebook, sequel }
-import ./questions { listed, page_two, short_cut }
-import ./reading { lighthouse }
+import ./sample_scripts {
+  awkward_script, directed_script, guards_script, jonas_and_mara_script, lighthouse,
+}
 
 with test_tabs
-
-const unknown = "The script doesn’t say"
 
 test "a queried line waits in the notebook until the writer replies" {
   tab = open_tab("/")
@@ -81,22 +83,6 @@ test "a long speech is whole in the note, in the notebook and on the clipboard" 
   expect tab.copied() == "“ Mara!\n\n{rest}\n\n* * *\n\n“ Ivo!\n\n{rest}"
 }
 
-fn open_with_lines(wordings: [Text]) -> BrowserTab {
-  tab = open_tab("/")
-  for at, wording in wordings {
-    if at > 0 { tab.click("Next line") }
-    tab.type("The line", wording)
-  }
-
-  tab
-}
-
-// Toasts count from the newest. The wait keeps this from being taken for a double click.
-fn undo(tab: BrowserTab, toast: Int) {
-  wait(600ms)
-  tab.click(css(".toast:nth-child({toast}) button", text: "Undo"))
-}
-
 test "two removed lines come back in order, if the first to go is the first to be undone" {
   tab = open_with_lines(["A", "B", "C"])
   for _ in 0..2 { tab.click("Remove line 1") }
@@ -163,7 +149,7 @@ test "Next unfinished opens Mara's line, whose query and marks outlast a reload"
 
 test "Next unfinished wraps round" {
   tab = open_tab("/")
-  add_script(tab, "{lighthouse}\n{sequel}")
+  add_script(tab, "{lighthouse}\n{awkward_script}")
   open_line(tab, 4)
   for speaker in ["ÉLODIE", "MARA", "ÉLODIE"] {
     tab.click(css(".lines button", text: "Next unfinished"))
@@ -173,7 +159,7 @@ test "Next unfinished wraps round" {
 
 test "a clear can be undone much later, and what she has typed since follows" {
   tab = open_tab("/")
-  for script in [lighthouse, sequel] { add_script(tab, script) }
+  for script in [lighthouse, awkward_script] { add_script(tab, script) }
 
   before = read_notebook(tab)
   tab.click("Clear notebook")
@@ -209,7 +195,7 @@ test "undoing a clear keeps a script that another tab has added since" {
 
 test "a removed line goes back into its own script, before or after a clear is undone" {
   tab = open_tab("/")
-  add_script(tab, first_script)
+  add_script(tab, jonas_and_mara_script)
   tab.click("Clear notebook")
   add_script(tab, guards_script)
   tab.click("Remove line 2")
@@ -224,7 +210,7 @@ test "a removed line goes back before a script that has replaced the sample" {
   tab.click("Next line")
   tab.type("The line", "Mine")
   tab.click("Remove line 2")
-  add_script(tab, first_script)
+  add_script(tab, jonas_and_mara_script)
   undo(tab, 1)
   expect tab.texts(css(".words")) == ["Mine", "Mara?", "In here."]
 }
@@ -276,10 +262,7 @@ fn expect_in_view(tab: BrowserTab, selector: Str, height: Int) {
 test "with 600 lines, choosing one brings its question or result into view, on a phone too" {
   set_time_limit(120s)
   (width, height) = each((1440, 900), (360, 740), (740, 360))
-  tab = open_blank_tab()
-  tab.resize(width, height)
-  tab.set_reduced_motion(true)
-  tab.visit("/")
+  tab = open_window(width, height)
   fill_notebook(tab)
 
   // The first of these is the line that's open already.
@@ -316,19 +299,11 @@ test "Next unfinished is beside a name or a note, for as long as another line is
   expect tab.texts(css("#step, {next_by_result}")) == ["Off-panel balloon"]
 }
 
-fn open_phone(width: Int, height: Int, script: Str) -> BrowserTab {
-  tab = open_blank_tab()
-  tab.resize(width, height)
-  tab.set_reduced_motion(true)
-  tab.visit("/")
-  add_script(tab, script)
-  tab
-}
-
 test "on a phone she can go from line to line without scrolling" {
   set_time_limit(120s)
   (width, height) = each((390, 844), (320, 480), (740, 360))
-  tab = open_phone(width, height, "{page_two}\nIVO (angry): Go.\nIVO (angry): Now.")
+  tab = open_window(width, height)
+  add_script(tab, "{directed_script}\nIVO (angry): Go.\nIVO (angry): Now.")
   steps = [
     ("Off-panel balloon", "In here."),
     ("Whisper", "He sounds scared."),
@@ -352,7 +327,8 @@ test "on a phone she can go from line to line without scrolling" {
 }
 
 test "a double click on The rest is ordinary stays on the line, and one on Next unfinished answers nothing" {
-  tab = open_phone(390, 844, "IVO (angry): Go.\nIVO (angry): Now.")
+  tab = open_window(390, 844)
+  add_script(tab, "IVO (angry): Go.\nIVO (angry): Now.")
   tab.double_click(short_cut)
   expect tab.value("The line") == "Go." and tab.texts(css("#step")) == ["Speech balloon"]
   wait(600ms)

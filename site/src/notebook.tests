@@ -1,19 +1,19 @@
-fn line(wording: Str) -> Entry { Entry { cue: Cue { wording } } }
+import ./helpers { worded }
 
 test "removing another line leaves the open one open, and removing that opens a neighbor" {
   (open, removed, expected) = each((1, 0, "b"), (1, 2, "b"), (2, 0, "c"), (1, 1, "c"), (2, 2, "b"))
-  var notebook = Notebook { entries: [line("a"), line("b"), line("c")], open }
+  var notebook = Notebook { entries: [worded("a"), worded("b"), worded("c")], open }
   seen = notebook.entries[removed]
   expect notebook.remove(seen, removed)?.at == removed
-  expect notebook.entries[notebook.open] == line(expected)
+  expect notebook.entries[notebook.open] == worded(expected)
 }
 
 test "asking twice for a blank line adds one" {
-  var notebook = Notebook { entries: [line("a")] }
-  expect notebook.remove(line("a"), 0) is none
+  var notebook = Notebook { entries: [worded("a")] }
+  expect notebook.remove(worded("a"), 0) is none
   notebook.turn_to_blank()
   notebook.turn_to_blank()
-  expect notebook.entries == [line("a"), Entry {}] and notebook.open == 1
+  expect notebook.entries == [worded("a"), Entry {}] and notebook.open == 1
 }
 
 test "saved answers that are jumbled or at odds are put right" {
@@ -22,14 +22,14 @@ test "saved answers that are jumbled or at odds are put right" {
 }
 
 test "of two lines that are alike, the one that was clicked is removed" {
-  var notebook = Notebook { entries: [line("a"), line("b"), line("a")] }
-  expect notebook.remove(line("a"), 2)?.at == 2
+  var notebook = Notebook { entries: [worded("a"), worded("b"), worded("a")] }
+  expect notebook.remove(worded("a"), 2)?.at == 2
 }
 
 test "a script replaces a lone blank line or untouched sample" {
   var notebook = Notebook(each(Entry {}, sample))
-  notebook.add([line("a"), line("b")])
-  expect notebook.entries == [line("a"), line("b")] and notebook.open == 0
+  notebook.add([worded("a"), worded("b")])
+  expect notebook.entries == [worded("a"), worded("b")] and notebook.open == 0
 }
 
 test "a script follows anything else, however little work is in it" {
@@ -41,8 +41,9 @@ test "a script follows anything else, however little work is in it" {
   ]
   for entries in notebooks {
     var notebook = Notebook { entries }
-    notebook.add([line("a"), line("b")])
-    expect notebook == Notebook { entries: entries + [line("a"), line("b")], open: entries.size }
+    notebook.add([worded("a"), worded("b")])
+    expect notebook
+      == Notebook { entries: entries + [worded("a"), worded("b")], open: entries.size }
   }
 }
 

@@ -1,24 +1,8 @@
-import test_tabs { BrowserTab, css, open_blank_tab, open_tab, wait }
-import ./questions { listed }
-import ./reading { lighthouse }
+import test_tabs { BrowserTab, css, open_tab, wait }
+import ./helpers { add_script, listed, open_line, open_window, preview, read_notebook }
+import ./sample_scripts { awkward_script, guards_script, jonas_and_mara_script, lighthouse }
 
 with test_tabs
-
-pub const sequel = """
-  Panel 3
-  MARA: No.
-  MARA: No.
-  JONAS: Read it.
-  Page one says AT 10:30
-
-  McCOY: Hello.
-  MARA:
-  page twenty-two: dawn
-  ÉLODIE (cont'd): Oui.
-  """
-
-pub const first_script = "PAGE TWO\nJONAS (OFF): Mara?\nMARA (whisper): In here."
-pub const guards_script = "PAGE NINE\nGUARD: One.\nGUARD: Two.\nGUARD: Three."
 
 const plain = "Spoken aloud; In the panel; Through the open air; In an ordinary voice"
 
@@ -28,29 +12,6 @@ const lighthouse_lines: List<Text> = [
   "Page 4, panel 2|MARA|off, faint|Down here...\nmind the step.|Out of the panel*; Faint or whispered*",
   "Pages 6-7|GUARD 2|Radio, shouting|Get out!|Spoken aloud*; Over a radio or phone*; Shouted*",
 ]
-
-fn preview(tab: BrowserTab, script: Str) {
-  tab.click("Paste a script")
-  tab.paste("The script", script)
-}
-
-pub fn add_script(tab: BrowserTab, script: Str) {
-  preview(tab, script)
-  tab.click("Add to notebook")
-}
-
-pub fn open_line(tab: BrowserTab, number: Int) {
-  tab.click(css(".lines li:nth-child({number}) .entry"))
-}
-
-// Opens each line in turn, and reads its slip and its answers.
-pub fn read_notebook(tab: BrowserTab) -> List<Text> {
-  List.filled_by(tab.count(css(".entry")), at => {
-    open_line(tab, at + 1)
-    slip = ["Where", "Speaker", "Direction", "The line"].map(field => tab.value(field))
-    "{slip.join("|")}|{listed(tab)}"
-  })
-}
 
 test "the preview shows what each line was taken for, and closing it changes nothing" {
   tab = open_tab("/")
@@ -101,7 +62,7 @@ test "with the box unticked, only plain speech loses its answers" {
 test "a second script follows the first, and lines that are alike stay apart" {
   tab = open_tab("/")
   add_script(tab, lighthouse)
-  preview(tab, sequel)
+  preview(tab, awkward_script)
   expect tab.texts(css(".found")) == ["4 balloons, 2 headings and 2 lines left out"]
   expect tab.texts(css(".left-out .text")) == ["McCOY: Hello.", "MARA:"]
   tab.click("Add to notebook")
@@ -155,19 +116,11 @@ test "two tabs that each have a script ready add both" {
   for tab in [one, other] { expect tab.texts(css(".words")) == ["One", "Two"] }
 }
 
-pub fn open_window(width: Int, height: Int) -> BrowserTab {
-  tab = open_blank_tab()
-  tab.resize(width, height)
-  tab.set_reduced_motion(true)
-  tab.visit("/")
-  tab
-}
-
 test "after a clear, a script can be added, and the clear can still be undone" {
   set_time_limit(120s)
   (width, height) = each((1366, 768), (1280, 720), (1536, 730), (1024, 768), (390, 844), (320, 568))
   tab = open_window(width, height)
-  add_script(tab, first_script)
+  add_script(tab, jonas_and_mara_script)
   tab.click("Clear notebook")
   add_script(tab, guards_script)
   wait(600ms)

@@ -1,9 +1,8 @@
 import json
 import random
 import test_tabs { BrowserTab, css, open_tab, wait }
-import ./cue { Cue }
+import ./helpers { add_script, undo, worded }
 import ./notebook { Entry, Notebook, sample }
-import ./pasting { add_script }
 
 // A model of the notebook's order. A removed line stays where it is, and is only hidden, so it's
 // always where it would be if she had never removed it. Moves are known by their numbers.
@@ -66,8 +65,6 @@ type Move = write | leave_blank | paste | remove(u8) | clear | undo(u8)
 
 type Moves = List<Move> where it.size <= 60
 type Offer = line(Entry, Gap) | notebook(Notebook)
-
-fn worded(wording: Str) -> Entry { Entry { cue: Cue { wording } } }
 
 fn wordings_in(notebook: Notebook) -> List<Text> { notebook.entries.map(it => it.cue.wording) }
 

@@ -1,19 +1,12 @@
 // These measure the plate in a real browser.
 import json
-import test_tabs { BrowserTab, css, open_blank_tab }
+import test_tabs { BrowserTab, css }
 import ./evidence { possible }
+import ./helpers { open_window }
 import ./notebook { Entry, Notebook }
 import ./query { endings }
 
 with test_tabs
-
-fn open_window(width: Int, height: Int) -> BrowserTab {
-  tab = open_blank_tab()
-  tab.resize(width, height)
-  tab.set_reduced_motion(true)
-  tab.visit("/")
-  tab
-}
 
 // How many specimens there are in each row.
 fn row_sizes(tab: BrowserTab) -> List<Int> {

@@ -1,15 +1,9 @@
 // Answers that come from a line's direction, or from The rest is ordinary.
 import test_tabs { BrowserTab, css, open_tab }
-import ./pasting { add_script, read_notebook }
+import ./helpers { add_script, listed, promised, read_notebook, short_cut, unknown }
+import ./sample_scripts { directed_script }
 
 with test_tabs
-
-const unknown = "The script doesn’t say"
-
-// The answers as they're listed, with a star after each that's marked.
-pub fn listed(tab: BrowserTab) -> Text {
-  tab.texts(css(".given, .mark")).join("; ").replace("; from the direction", "*")
-}
 
 fn use_direction(tab: BrowserTab, direction: Str) {
   tab.type("Direction", direction)
@@ -92,21 +86,6 @@ test "a line that was saved before directions gave answers opens as it was" {
     == ["Is the speaker in the panel?", "10 of 14 still possible"]
 }
 
-pub const short_cut = "The rest is ordinary"
-
-pub const page_two = """
-  PAGE TWO
-  JONAS (OFF): Mara?
-  MARA (whisper): In here.
-  MARA (thought): He sounds scared.
-  JONAS (CONT'D): Say something!
-  MARA (thinking, off): Not yet.
-  GUARD (radio): Report.
-  """
-
-// Where the short cut says that it leads, if it's offered.
-pub fn promised(tab: BrowserTab) -> List<Text> { tab.texts(css(".short-cut .outcome")) }
-
 test "The rest is ordinary shows its balloon beforehand, and Back takes off one of its answers" {
   tab = open_tab("/")
   tab.click("Next line")
@@ -129,7 +108,7 @@ test "The rest is ordinary shows its balloon beforehand, and Back takes off one 
 
 test "The rest is ordinary keeps a direction's answer and its mark, and stays on the line" {
   tab = open_tab("/")
-  add_script(tab, page_two)
+  add_script(tab, directed_script)
   expect tab.texts(css(".counts")) == ["1 named, 0 queried, 5 unfinished"]
   tab.click(short_cut)
   for is_reloaded in [false, true] {
@@ -143,7 +122,7 @@ test "The rest is ordinary keeps a direction's answer and its mark, and stays on
 
 test "a page is finished with Next unfinished and The rest is ordinary" {
   tab = open_tab("/")
-  add_script(tab, page_two)
+  add_script(tab, directed_script)
   tab.click(short_cut)
   for name in ["Whisper", "Thought cloud", "Speech balloon", "Inner-voice box"] {
     tab.click(css(".verdict button", text: "Next unfinished"))

@@ -1,20 +1,4 @@
-pub const lighthouse = """
-  THE LIGHTHOUSE
-  PAGE FOUR (two panels)
-  Panel 1. A dark stair.
-  Note to artist: keep it murky.
-  1. CAPTION: Midnight.
-  2. JONAS: Mara? It's 12:05 (I think): late.
-  3. SFX: KREEEK
-  Panel 2
-  4. MARA (off, faint):
-      Down here...
-      mind the step.
-
-  Jonas lifts the lamp.
-  PAGES 6-7
-  GUARD 2 (Radio, shouting): Get out!
-  """
+import ./sample_scripts { lighthouse }
 
 fn cues_in(script: Str) -> List<Cue> { cues_of(read_script(script)) }
 

@@ -2,6 +2,7 @@
 import json
 import test_tabs { BrowserTab, becomes_true, css, open_tab }
 import ./evidence { possible }
+import ./helpers { paste_line }
 import ./notebook { Entry, Notebook }
 import ./proofreader { InkedRow, as_seen, proofread, read_type }
 import ./query { endings }
@@ -34,8 +35,7 @@ test "a saved file can be opened, whatever was pasted into the line" {
     "a{controls}\u{7f}\u{85}\u{fffe}\u{ffff}\u{10ffff}",
     `я</text><!-- "&nbsp;" &#11; ]]>` + "\u{a0}!",
   ] {
-    tab.type("The line", "")
-    tab.paste("The line", wording)
+    paste_line(tab, wording)
     tab.click("Save the balloon as SVG")
   }
 
@@ -64,8 +64,7 @@ test "each treatment's file has its own outline, and all of the wording" {
   set_time_limit(120s)
   wording = "No--wait, Zoë: 69 < 96 ♪ @ last!\nOne\ntwo\nthree\nfour\nfive\nGO."
   tab = open_tab("/")
-  tab.type("The line", "")
-  tab.paste("The line", wording)
+  paste_line(tab, wording)
   for treatment in Treatment.all {
     tab.click("Look closer: {treatment.title}")
     svg = save(tab)

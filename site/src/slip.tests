@@ -1,13 +1,11 @@
 // The history that Ctrl+Z goes back through is the browser's own.
 import test_tabs { BrowserTab, css, open_tab, wait }
-import ./pasting { add_script, first_script, open_line }
+import ./helpers { add_script, open_line, read_slip, slip_fields }
+import ./sample_scripts { jonas_and_mara_script }
 
 with test_tabs
 
-const fields: List<Text> = ["Where", "Speaker", "Direction", "The line"]
 const maras: List<Text> = ["Page 2", "MARA", "whisper", "In here."]
-
-fn read_slip(tab: BrowserTab) -> List<Text> { fields.map(field => tab.value(field)) }
 
 fn empty(tab: BrowserTab, field: Str) {
   tab.click(field)
@@ -19,7 +17,7 @@ test "Ctrl+Z brings back what she deleted, but not into another line" {
   set_time_limit(120s)
   field = each("Where", "Speaker", "Direction", "The line")
   tab = open_tab("/")
-  add_script(tab, first_script)
+  add_script(tab, jonas_and_mara_script)
   before = read_slip(tab)
   empty(tab, field)
   tab.press("ctrl+z")
@@ -37,7 +35,7 @@ test "Ctrl+Z brings back what she deleted, but not into another line" {
 
 test "Ctrl+Z doesn't put a removed line's words into the next" {
   tab = open_tab("/")
-  add_script(tab, first_script)
+  add_script(tab, jonas_and_mara_script)
   empty(tab, "The line")
   tab.click("Remove line 1")
   tab.press("ctrl+z")
@@ -54,7 +52,7 @@ fn open_triplets() -> BrowserTab {
 
 // This leaves every field blank, with something to undo and something to redo.
 fn make_history(tab: BrowserTab) {
-  for field in fields {
+  for field in slip_fields {
     tab.press_in(field, "x")
     empty(tab, field)
   }

@@ -1,8 +1,7 @@
 import test_tabs { css, open_tab }
+import ./helpers { unknown }
 
 with test_tabs
-
-const unknown = "The script doesn’t say"
 
 test "Mara, off, faint: one query, whose reply names the balloon" {
   tab = open_tab("/")
