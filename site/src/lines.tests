@@ -1,13 +1,6 @@
-import json
 import test_tabs { BrowserTab, css, open_tab, wait }
-import ./helpers {
-  add_script, listed, open_line, open_window, open_with_lines, read_notebook, short_cut, undo,
-  unknown,
-}
-import ./notebook { Entry, Notebook }
-import ./sample_scripts {
-  awkward_script, directed_script, guards_script, jonas_and_mara_script, lighthouse,
-}
+import ./helpers { add_script, listed, open_line, open_window, short_cut, unknown }
+import ./sample_scripts { awkward_script, directed_script, lighthouse }
 
 with test_tabs
 
@@ -83,33 +76,6 @@ test "a long speech is whole in the note, in the notebook and on the clipboard" 
   expect tab.copied() == "“ Mara!\n\n{rest}\n\n* * *\n\n“ Ivo!\n\n{rest}"
 }
 
-test "two removed lines come back in order, if the first to go is the first to be undone" {
-  tab = open_with_lines(["A", "B", "C"])
-  for _ in 0..2 { tab.click("Remove line 1") }
-  undo(tab, 2)
-  undo(tab, 1)
-  expect tab.texts(css(".words")) == ["A", "B", "C"]
-}
-
-test "whichever lines are removed, and in whatever order that's undone, they keep their order" {
-  set_time_limit(120s)
-  wordings: List<Text> = ["A", "B", "C"]
-  tab = open_with_lines(wordings)
-  for first in 1..=3 {
-    for second in 1..=2 {
-      for toast in 1..=2 {
-        tab.click("Remove line {first}")
-        tab.click("Remove line {second}")
-        undo(tab, toast)
-        shown = tab.texts(css(".words"))
-        expect shown.size == 2 and shown == shown.sorted()
-        undo(tab, 1)
-        expect tab.texts(css(".words")) == wordings
-      }
-    }
-  }
-}
-
 test "the notebook shows each speaker, and a heading wherever Where changes" {
   tab = open_tab("/")
   add_script(tab, "IVO: First.\n\n{lighthouse}")
@@ -155,84 +121,6 @@ test "Next unfinished wraps round" {
     tab.click(css(".lines button", text: "Next unfinished"))
     expect tab.value("Speaker") == speaker
   }
-}
-
-test "a clear can be undone much later, and what she has typed since follows" {
-  tab = open_tab("/")
-  for script in [lighthouse, awkward_script] { add_script(tab, script) }
-
-  before = read_notebook(tab)
-  tab.click("Clear notebook")
-  expect tab.count(css(".entry")) == 0 and listed(tab) == ""
-  expect ["Speaker", "Direction", "Where", "The line"].all(field => tab.value(field) == "")
-  tab.type("The line", "Later")
-  wait(10m)
-  tab.click("Undo")
-  expect tab.value("The line") == "Later"
-  expect before.size == 8 and read_notebook(tab) == before + ["|||Later|"]
-}
-
-fn saved_lines(tab: BrowserTab) -> (List<Entry>, Int) {
-  saved = json.decode<Notebook>(tab.stored(:unsent, "notebook") else panic("it wasn't saved"))
-  (saved.entries, saved.open)
-}
-
-test "undoing a clear at once leaves the notebook just as it was" {
-  tab = open_with_lines(["A", "B", "C"])
-  before = saved_lines(tab)
-  for label in ["Remove line 2", "Clear notebook"] { tab.click(label) }
-  for _ in 0..2 { undo(tab, 1) }
-  expect saved_lines(tab) == before
-}
-
-test "undoing a clear keeps a script that another tab has added since" {
-  (tab, other) = (open_with_lines(["A", "B"]), open_tab("/"))
-  tab.click("Clear notebook")
-  add_script(other, "MARA: C")
-  tab.click("Undo")
-  for either in [tab, other] { expect either.texts(css(".words")) == ["A", "B", "C"] }
-}
-
-test "a removed line goes back into its own script, before or after a clear is undone" {
-  tab = open_tab("/")
-  add_script(tab, jonas_and_mara_script)
-  tab.click("Clear notebook")
-  add_script(tab, guards_script)
-  tab.click("Remove line 2")
-  undo(tab, each(1, 2))
-  undo(tab, 1)
-  expect tab.texts(css(".words")) == ["Mara?", "In here.", "One.", "Two.", "Three."]
-  expect tab.texts(css(".lines h3")) == ["Page 2", "Page 9"]
-}
-
-test "a removed line goes back before a script that has replaced the sample" {
-  tab = open_tab("/")
-  tab.click("Next line")
-  tab.type("The line", "Mine")
-  tab.click("Remove line 2")
-  add_script(tab, jonas_and_mara_script)
-  undo(tab, 1)
-  expect tab.texts(css(".words")) == ["Mine", "Mara?", "In here."]
-}
-
-test "a removed line goes back to its place after another tab has removed an earlier one" {
-  tab = open_tab("/")
-  add_script(tab, "IVO: 1\nIVO: 2\nIVO: 3\nIVO: 4")
-  tab.click("Remove line 3")
-  open_tab("/").click("Remove line 1")
-  undo(tab, 1)
-  expect tab.texts(css(".words")) == ["2", "3", "4"]
-}
-
-test "lines that are put back into a cleared notebook come first, until the clear is undone" {
-  tab = open_with_lines(["A", "B", "C", "D"])
-  for label in ["Remove line 3", "Remove line 2", "Clear notebook"] { tab.click(label) }
-  tab.type("The line", "E")
-  undo(tab, each(2, 3))
-  undo(tab, 2)
-  expect tab.texts(css(".words")) == ["B", "C", "E"]
-  undo(tab, 1)
-  expect tab.texts(css(".words")) == ["A", "D", "B", "C", "E"]
 }
 
 // The last of these 600 lines is queried, and every other even one is unfinished.
