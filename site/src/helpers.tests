@@ -72,3 +72,6 @@ pub fn read_notebook(tab: BrowserTab) -> List<Text> {
     "{read_slip(tab).join("|")}|{listed(tab)}"
   })
 }
+
+// Each of these becomes a line of Ivo's plain speech.
+pub fn script_of(wordings: [Text]) -> Text { wordings.map(it => "IVO: {it}").join("\n") }

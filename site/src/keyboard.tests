@@ -13,6 +13,17 @@ test "letters answer questions, except while she's typing the line" {
     == ["Spoken aloud", "Out of the panel", "Through the open air", unknown]
 }
 
+test "a letter that has no choice answers nothing, and one that's held down answers once" {
+  tab = open_tab("/")
+  tab.click(css("#step"))
+  tab.press("e")
+  expect listed(tab) == ""
+  tab.key_down("a")
+  for _ in 0..3 { tab.key_repeat("a") }
+  tab.key_up("a")
+  expect listed(tab) == "Spoken aloud"
+}
+
 test "Escape leaves a reopened answer as it was" {
   tab = open_tab("/")
   tab.press("c")

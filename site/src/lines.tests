@@ -1,5 +1,5 @@
 import test_tabs { BrowserTab, css, open_tab, wait }
-import ./helpers { add_script, listed, open_line, open_window, short_cut, unknown }
+import ./helpers { add_script, listed, open_line, open_window, script_of, short_cut, unknown }
 import ./sample_scripts { awkward_script, directed_script, lighthouse }
 
 with test_tabs
@@ -85,6 +85,20 @@ test "the notebook shows each speaker, and a heading wherever Where changes" {
       + "No page or panel|IVO|Page 4, panel 1|IVO"
   tab.type("Where", "Page 4, panel 1")
   expect tab.texts(css(".lines h3, .speaker"))[8..] == ["Page 4, panel 1", "IVO", "IVO"]
+}
+
+test "spaces round a Where start no new heading in the notebook, but a small letter does" {
+  tab = open_tab("/")
+  add_script(tab, "PAGE TWO\n{script_of(["A", "B", "C"])}")
+  open_line(tab, 2)
+  for (location, headings) in [
+    (" Page 2 ", "Page 2"),
+    ("page 2", "Page 2|page 2|Page 2"),
+    ("  ", "Page 2|No page or panel|Page 2"),
+  ] {
+    tab.type("Where", location)
+    expect tab.texts(css(".lines h3")).join("|") == headings
+  }
 }
 
 test "Next unfinished opens Mara's line, whose query and marks outlast a reload" {

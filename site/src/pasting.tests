@@ -89,6 +89,17 @@ test "plain speech and narration behave as if she had answered" {
   expect tab.texts(css(".result"))[1..] == ["Caption", "Unfinished", "Speech balloon"]
 }
 
+test "empty parentheses are no direction, and only the very names CAP, CAPTION and SFX count" {
+  (is_ticked, speech) = each((true, "Speech balloon"), (false, "Unfinished"))
+  tab = open_tab("/")
+  preview(tab, "MARA (): Hello.\nCAP (): Dawn.\nCAPTION (off): Later.\nSFX 2: Bang.")
+  if not is_ticked { tab.click(plain_box) }
+  tab.click("Add to notebook")
+  expect tab.texts(css(".result")) == [speech, "Caption", "Unfinished", speech]
+  open_line(tab, 3)
+  expect listed(tab) == "Out of the panel*"
+}
+
 test "a text with no cue is left out, and the page shows what a cue looks like" {
   tab = open_tab("/")
   preview(tab, "Just some prose.")

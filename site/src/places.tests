@@ -2,7 +2,9 @@
 import json
 import random
 import test_tabs { BrowserTab, css, open_tab, wait }
-import ./helpers { add_script, listed, open_with_lines, read_notebook, read_slip, undo, worded }
+import ./helpers {
+  add_script, listed, open_line, open_with_lines, read_notebook, read_slip, script_of, undo, worded,
+}
 import ./notebook { Entry, Notebook, sample }
 import ./sample_scripts { awkward_script, guards_script, jonas_and_mara_script, lighthouse }
 
@@ -114,6 +116,49 @@ test "lines that are put back into a cleared notebook come first, until the clea
   expect tab.texts(css(".words")) == ["B", "C", "E"]
   undo(tab, 1)
   expect tab.texts(css(".words")) == ["A", "D", "B", "C", "E"]
+}
+
+test "removing the open line opens a neighbor, which stays open when that's undone" with test_tabs {
+  tab = open_tab("/")
+  add_script(tab, script_of(["A", "B", "C", "D"]))
+  open_line(tab, 3)
+  for neighbor in ["D", "B"] {
+    wait(600ms)
+    tab.click("Remove line 3")
+    expect tab.value("The line") == neighbor
+  }
+
+  for toast in [each(1, 2), 1] { undo(tab, toast) }
+  expect tab.texts(css(".words")) == ["A", "B", "C", "D"] and tab.value("The line") == "B"
+}
+
+fn remove_and_clear() -> BrowserTab {
+  tab = open_tab("/")
+  add_script(tab, script_of(["A", "B", "C"]))
+  for label in ["Remove line 2", "Clear notebook"] { tab.click(label) }
+
+  tab
+}
+
+test "a removal's Undo goes after ten seconds, and a clear's stays" with test_tabs {
+  tab = remove_and_clear()
+  tab.hover(css("h1"))
+  wait(8s)
+  expect tab.count(css(".toast button", text: "Undo")) == 2
+  wait(4s)
+  expect tab.count(css(".toast button", text: "Undo")) == 1
+  expect tab.is_visible("The notebook was cleared.")
+  tab.click("Undo")
+  expect tab.texts(css(".words")) == ["A", "C"] and tab.value("The line") == "A"
+}
+
+test "a line that's put back before a clear is undone follows the cleared lines" with test_tabs {
+  tab = remove_and_clear()
+  undo(tab, 2)
+  expect tab.texts(css(".words")) == ["B", "(no words yet)"]
+  undo(tab, 1)
+  expect tab.texts(css(".words")) == ["A", "C", "B", "(no words yet)"]
+  expect tab.texts(css("[aria-current=true] .words")) == ["(no words yet)"]
 }
 
 // A model of the notebook's order. A removed line stays where it is, and is only hidden, so it's

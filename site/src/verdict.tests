@@ -1,5 +1,5 @@
-import test_tabs { css, open_tab }
-import ./helpers { unknown }
+import test_tabs { BrowserTab, css, open_tab }
+import ./helpers { short_cut, unknown }
 
 with test_tabs
 
@@ -44,6 +44,29 @@ test "the note follows the slip as it's edited" {
   expect tab.has_text(css(".note"), "9.1, Ivo:")
   expect tab.has_text(css(".note"), "“<b>Oh.</b>”")
   expect tab.has_text(css(".note"), "Is Ivo in the panel or out of it?")
+}
+
+fn query_a_nameless_thought() -> BrowserTab {
+  tab = open_tab("/")
+  tab.type("Speaker", "  ")
+  tab.type("Direction", "(thought)")
+  for label in ["Use the direction", unknown, short_cut] { tab.click(label) }
+
+  tab
+}
+
+const nameless_note = """
+  Page 4, panel 2 (thought):
+  “Is anybody still down there?”
+
+  Before I choose a balloon for this:
+  Is the speaker in the panel or out of it?
+  """
+
+test "the note leaves out a blank speaker, and doesn't double a direction's parentheses" {
+  tab = query_a_nameless_thought()
+  tab.click("Copy note")
+  expect tab.copied() == nameless_note
 }
 
 test "the named balloon can be saved, with its lettering and without the scenery" {
