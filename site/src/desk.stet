@@ -166,21 +166,8 @@ fn forget_gestures() {
 }
 
 fn revise(revised: Entry) {
-  (seen, seen_at, seen_count) = (@entry, @notebook.open, @notebook.entries.size)
-  seen_alike = @notebook.entries.count(other => other == seen)
-  change_notebook(it => {
-    // A script's lines can be alike. Only the position tells hers, unless a removal has moved it.
-    if it.entries.size >= seen_count {
-      // If another tab has changed hers, those that are still alike are other lines.
-      if it.entries[seen_at] != seen and 0 < it.entries.count(other => other == seen) < seen_alike {
-        return it.add([revised])
-      }
-
-      it.turn_to(seen, seen_at)
-    }
-
-    it.revise(seen, revised)
-  })
+  seen = @notebook.sight_open_line()
+  change_notebook(it => it.revise(seen, revised))
 }
 
 fn move_to(next: Key) {

@@ -128,22 +128,58 @@ pub fn Notebook.new(first: Entry) -> Notebook { Notebook { entries: [first] } }
 // This changes just when another line is opened.
 pub fn Notebook.open_number(self) -> Int { @places.number_at(@open) }
 
-// The position tells apart lines that are alike.
+// Finds a line that she clicked. The position tells apart lines that are alike.
 fn Notebook.locate(self, seen: Entry, seen_at: Int) -> Int? {
   if @entries.get(seen_at) == seen { seen_at } else { try @entries.find(seen) }
 }
 
-pub fn Notebook.revise(edit self, seen: Entry, revised: Entry) {
+// The open line as a tab shows it: at its position among `count` lines, of which `alike` are
+// identical to it, counting itself.
+pub data Sighting { entry: Entry, at: Int, count: Int, alike: Int } where 0 <= at < count
+
+pub fn Notebook.sight_open_line(self) -> Sighting {
+  entry = @entries[@open]
+  Sighting { entry, at: @open, count: @entries.size, alike: @count_alike(entry) }
+}
+
+fn Notebook.count_alike(self, entry: Entry) -> Int { @entries.count(other => other == entry) }
+
+// Finds the line that she's working on. Returns none if another tab has changed or removed it.
+fn Notebook.find_again(self, seen: Sighting) -> Int? {
+  // A removal may have moved her line, but the notebook's open position will have moved with it.
+  if @entries.size < seen.count { return @locate(seen.entry, @open) }
+
+  // If hers has been changed, those that are still alike are other lines.
+  if @entries[seen.at] != seen.entry and @count_alike(seen.entry) < seen.alike { return none }
+  @locate(seen.entry, seen.at)
+}
+
+// Every change to a line's words or answers comes through here.
+pub fn Notebook.revise(edit self, seen: Sighting, revised: Entry) {
+  spec before = old @entries
   claim @entries[@open] == revised
-  claim if old @entries[@open] == seen { @open == old @open }
 
   // Nothing is written over, except the one line that she was looking at.
-  claim every at, entry in old @entries { @entries[at] == entry or (at == @open and entry == seen) }
+  claim every at, entry in before {
+    @entries[at] == entry or (at == @open and entry == seen.entry)
+  }
 
-  // If that line has been changed or removed meanwhile, hers is added beside the others.
-  claim @entries.size == old @entries.size + if old @entries.has(seen) { 0 } else { 1 }
+  // Of lines that are alike, hers is the one where she saw it. After a removal, it's the open one.
+  spec has_shrunk = before.size < seen.count
+  spec expected_at = if has_shrunk { old @open } else { seen.at }
+  spec is_in_place = before[expected_at] == seen.entry
+  claim if is_in_place { @open == expected_at }
 
-  if @locate(seen, @open) is some(at) {
+  // If her line has been changed or removed meanwhile, her version is added after the others.
+  // With no removal, that includes a line that's not in its place, when fewer are like it.
+  spec are_fewer_alike = before.count(entry => entry == seen.entry) < seen.alike
+  claim if not before.has(seen.entry) or (not has_shrunk and not is_in_place and are_fewer_alike) {
+    @entries == before + [revised] and @open == before.size
+  } else {
+    @entries.size == before.size
+  }
+
+  if @find_again(seen) is some(at) {
     @entries[at] = revised
     @open = at
   } else {

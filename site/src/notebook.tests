@@ -26,6 +26,38 @@ test "of two lines that are alike, the one that was clicked is removed" {
   expect notebook.remove(worded("a"), 2)?.at == 2
 }
 
+// Each letter is a line, and the one in capitals is open.
+fn spelled(letters: Str) -> Notebook {
+  Notebook {
+    entries: letters.lower_ascii().char_list().map(letter => worded("{letter}")),
+    open: letters.bytes.find_where(byte => byte is 'A'..='Z') else panic("none is open"),
+  }
+}
+
+test "a change goes to the line that she saw, whatever another tab has done since" {
+  for (shown, saved, expected) in [
+    // The other tab has done nothing, or has only opened or added another line.
+    ("aAb", "aAb", "aXb"),
+    ("aAb", "Aab", "aXb"),
+    ("aAb", "aabA", "aXba"),
+    // It has removed a line.
+    ("baA", "aA", "aX"),
+    ("bAa", "Aa", "Xa"),
+    ("baAc", "aaC", "Xac"),
+    ("Abc", "Bc", "bcX"),
+    // It has put a line back before hers.
+    ("Ab", "cAb", "cXb"),
+    // It has changed her line.
+    ("Ab", "Cb", "cbX"),
+    ("Aa", "Ca", "caX"),
+    ("Aa", "cA", "caX"),
+  ] {
+    var notebook = spelled(saved)
+    notebook.revise(spelled(shown).sight_open_line(), worded("x"))
+    expect notebook == spelled(expected)
+  }
+}
+
 test "a script replaces a lone blank line or untouched sample" {
   var notebook = Notebook(each(Entry {}, sample))
   notebook.add([worded("a"), worded("b")])

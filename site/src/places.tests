@@ -255,7 +255,7 @@ test "through any moves, a line goes back where it would be if it had never been
       :write | :leave_blank => {
         wording: Text = if move == :write { "{number}" } else { "" }
         notebook.turn_to_blank()
-        notebook.revise(Entry {}, worded(wording))
+        notebook.revise(notebook.sight_open_line(), worded(wording))
         model.write(wording)
       }
       :paste => {
