@@ -2,11 +2,12 @@
 import storage
 import widgets/toasts
 import ./cue { Cue }
+import ./entry { Entry, outcomes_of, sample }
 import ./evidence { possible }
 import ./house_style { Treatment }
 import ./key { Key, Move, next_question }
 import ./lettering { Row, letter }
-import ./notebook { Entry, Notebook, outcomes_of, sample }
+import ./notebook { Notebook }
 import ./rescue
 import ./script { Question }
 import ./specimen { slant_of }

@@ -1,7 +1,7 @@
 // What the tests share for working the page and reading it back.
 import test_tabs { BrowserTab, css, open_blank_tab, open_tab, wait }
 import ./cue { Cue }
-import ./notebook { Entry }
+import ./entry { Entry }
 
 // The labels of two buttons.
 pub const unknown = "The script doesn’t say"

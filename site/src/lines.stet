@@ -1,7 +1,7 @@
 // The notebook's list of lines.
 import icons { Icon }
 import ./desk
-import ./notebook { Entry, Outcome }
+import ./entry { Entry, Outcome }
 
 pub view Lines() {
   live named = desk.outcomes.count(it => it is :named(_))

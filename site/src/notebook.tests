@@ -1,3 +1,4 @@
+import ./cue { Cue }
 import ./helpers { worded }
 
 test "removing another line leaves the open one open, and removing that opens a neighbor" {
@@ -14,11 +15,6 @@ test "asking twice for a blank line adds one" {
   notebook.turn_to_blank()
   notebook.turn_to_blank()
   expect notebook.entries == [worded("a"), Entry {}] and notebook.open == 1
-}
-
-test "saved answers that are jumbled or at odds are put right" {
-  entry = Entry { answers: [:known(:radio), :known(:narrated), :known(:spoken)] }
-  expect entry.key().answers == [:known(:narrated)] and entry.outcome() == :named(:caption)
 }
 
 test "of two lines that are alike, the one that was clicked is removed" {
@@ -77,14 +73,4 @@ test "a script follows anything else, however little work is in it" {
     expect notebook
       == Notebook { entries: entries + [worded("a"), worded("b")], open: entries.size }
   }
-}
-
-test "outcomes that are shared are each line's own" (entries: List<Entry>) {
-  twice = entries + entries.reversed()
-  expect outcomes_of(twice) == twice.map(entry => entry.outcome())
-}
-
-test "a saved mark for an answer that isn't listed doesn't pass to a new one" {
-  entry = Entry { answers: [:known(:thought)], marked: [:known(:thought), :known(:in_panel)] }
-  expect entry.with_key(entry.key().with_ordinary_rest()).marked == [:known(:thought)]
 }

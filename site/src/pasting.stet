@@ -2,7 +2,7 @@
 import icons { Icon }
 import widgets/dialog
 import ./desk
-import ./notebook { Entry }
+import ./entry { Entry }
 import ./reading { Passage, cues_of, lines_of, read_script }
 
 const example_cue = "MARA (off, faint): Is anybody down there?"

@@ -2,10 +2,11 @@
 import json
 import random
 import test_tabs { BrowserTab, css, open_tab, wait }
+import ./entry { Entry, sample }
 import ./helpers {
   add_script, listed, open_line, open_with_lines, read_notebook, read_slip, script_of, undo, worded,
 }
-import ./notebook { Entry, Notebook, sample }
+import ./notebook { Notebook }
 import ./sample_scripts { awkward_script, guards_script, jonas_and_mara_script, lighthouse }
 
 test "two removed lines come back in order, if the first to go is the first to be undone"

@@ -1,9 +1,10 @@
 // These measure the plate in a real browser.
 import json
 import test_tabs { BrowserTab, css }
+import ./entry { Entry }
 import ./evidence { possible }
 import ./helpers { open_window }
-import ./notebook { Entry, Notebook }
+import ./notebook { Notebook }
 import ./query { endings }
 
 with test_tabs

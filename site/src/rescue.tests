@@ -1,6 +1,7 @@
 import json
 import test_tabs { BrowserTab, TabStorageArea, css, open_tab }
-import ./notebook { Entry, Notebook }
+import ./entry { Entry }
+import ./notebook { Notebook }
 
 with test_tabs
 

@@ -1,9 +1,10 @@
 // These open the saved file with a strict XML reader.
 import json
 import test_tabs { BrowserTab, becomes_true, css, open_tab }
+import ./entry { Entry }
 import ./evidence { possible }
 import ./helpers { paste_line }
-import ./notebook { Entry, Notebook }
+import ./notebook { Notebook }
 import ./proofreader { InkedRow, as_seen, proofread, read_type }
 import ./query { endings }
 import ./specimen { slant_of }
