@@ -91,7 +91,8 @@ pub fn Notebook.turn_to_blank(edit self) {
   claim every at, entry in old @entries { @entries[at] == entry }
 
   // A blank line at the end gives way to the new one, which follows any gaps after it.
-  if @entries.last() == Entry {} { _ = @vacate(@entries.size - 1) } else { @entries.push(Entry {}) }
+  if @entries.last() == Entry {} { _ = @places.take_out(edit @entries, @entries.size - 1) }
+  @entries.push(Entry {})
   @open = @entries.size - 1
 }
 
@@ -131,12 +132,12 @@ pub fn Notebook.add(edit self, added: [Entry]) {
   }
 
   if added.is_empty() { return }
-  kept = if @entries == [Entry {}] or @entries == [sample] { 0 } else { @entries.size }
-  if kept == 0 { _ = @vacate(0) }
-  self = Notebook { ..self, entries: @entries[..kept] + added, open: kept }
+  if @entries == [Entry {}] or @entries == [sample] { _ = @places.take_out(edit @entries, 0) }
+  @open = @entries.size
+  @entries.extend(added)
 }
 
-// Where a line was, and the gap that it left.
+// Undo needs just the gap. `at` is where the line was, and is only for the claims and the tests.
 pub data Removal { at: Int, gap: Gap }
 
 // The only entry can't be removed, since the desk always has one.
@@ -152,22 +153,16 @@ pub fn Notebook.remove(edit self, seen: Entry, seen_at: Int) -> Removal? {
   if @entries.size == 1 { return none }
   at = try @locate(seen, seen_at)
   if at < @open or @open == @entries.size - 1 { @open -= 1 }
-  gap = @vacate(at)
-  _ = @entries.remove(at)
-  Removal { at, gap }
+  Removal { at, gap: @places.take_out(edit @entries, at) }
 }
 
-// Every line that goes, or is replaced by another, has to give up its place.
-fn Notebook.vacate(edit self, at: Int) -> Gap { @places.leave(at, @entries.size) }
-
-// Returns the line's position.
+// Undoes a removal. It returns the line's position, which is only for the claim and the tests.
 pub fn Notebook.put_back(edit self, entry: Entry, gap: Gap) -> Int {
   claim @entries[@open] == old @entries[@open]
   spec before = old @entries
   claim 0 <= result <= before.size and @entries == before[..result] + [entry] + before[result..]
 
-  at = @places.fill(gap, @entries.size)
-  @entries.insert(at, entry)
+  at = @places.put_back(edit @entries, entry, gap)
   if at <= @open { @open += 1 }
   at
 }
@@ -176,9 +171,9 @@ pub fn Notebook.put_back(edit self, entry: Entry, gap: Gap) -> Int {
 pub fn Notebook.clear(edit self) -> Notebook {
   claim @entries == [Entry {}] and result.entries == old @entries and result.open == old @open
 
-  cleared = Notebook { ..self, places: @places.clear(@entries.size) }
-  self = Notebook { ..self, entries: [Entry {}], open: 0 }
-  cleared
+  (entries, places) = @places.take_out_all(edit @entries)
+  @entries.push(Entry {})
+  Notebook { entries, open: replace(edit @open, 0), places }
 }
 
 // Undoes a clear. Whatever she has written since comes after the cleared lines, and stays open.
@@ -190,13 +185,13 @@ pub fn Notebook.restore(edit self, cleared: Notebook) {
     @entries == cleared.entries + since and @open == cleared.entries.size + old @open
   }
 
-  count = cleared.entries.size
-  @places.restore(cleared.places, @entries.size)
-  if @entries == [Entry {}] {
-    _ = @places.leave(count, count + 1)
-    self = Notebook { ..cleared, places: @places }
+  is_blank = @entries == [Entry {}]
+  @places.put_back_all(edit @entries, cleared.entries, cleared.places)
+  if is_blank {
+    @open = cleared.open
+    _ = @places.take_out(edit @entries, cleared.entries.size)
   } else {
-    self = Notebook { ..self, entries: cleared.entries + @entries, open: count + @open }
+    @open += cleared.entries.size
   }
 }
 

@@ -1,6 +1,10 @@
 // The order of the notebook's lines, and of the gaps that removed ones have left among them. It's
 // saved with the notebook, so a gap keeps its place whichever tab changes the lines round it.
+//
+// A method that's given the `lines` to edit changes them and their places together. The notebook
+// takes lines out and puts them back in no other way.
 import json { Json }
+import ./entry { Entry }
 
 // A line keeps its number whatever is typed on it, and a newer line has a higher one. `removal`
 // tells apart the gaps of a line that's removed more than once.
@@ -8,11 +12,13 @@ pub data Gap is Json { number: Int, removal: Int }
 pub type Place = line(Int) | gap(Gap)
 pub Place is Json
 
-// Any lines after those that are listed are numbered on from `next`. So a line that's added at the
-// end needs no change here, and nor does a notebook that was saved without places. Methods that
-// change the order take the `count` of lines that the notebook has beforehand.
-pub type Places { listed: List<Place> = [], next: Int = 0 }
-pub Places is Json
+// Lines and removals take their numbers from one series. Neither needs them to be consecutive, and
+// saved notebooks have just the one counter.
+//
+// Any lines after those that are listed are numbered on from `next_serial`. So a line that's added
+// at the end needs no change here, and nor does a notebook that was saved without places.
+pub type Places { listed: List<Place> = [], next_serial: Int = 0 }
+pub Places is Json { next_serial as "next" }
 
 pub fn Places.new() -> Places { Places {} }
 
@@ -22,7 +28,7 @@ fn numbers_in(places: [Place]) -> List<Int> {
 
 pub fn Places.number_at(self, position: Int) -> Int {
   numbers = numbers_in(@listed)
-  numbers.get(position) else (@next + position - numbers.size)
+  numbers.get(position) else (@next_serial + position - numbers.size)
 }
 
 fn Place.number(self) -> Int {
@@ -32,52 +38,57 @@ fn Place.number(self) -> Int {
   }
 }
 
-fn Places.take_number(edit self) -> Int {
-  @next += 1
-  @next - 1
+fn Places.take_serial(edit self) -> Int {
+  @next_serial += 1
+  @next_serial - 1
 }
 
-fn Places.list_all(edit self, count: Int) {
+fn Places.list_all(edit self, lines: [Entry]) {
   // A notebook that was edited by hand may have more places than lines.
-  if numbers_in(@listed).size > count { @listed.clear() }
-  for _ in numbers_in(@listed).size..count { @listed.push(:line(@take_number())) }
+  if numbers_in(@listed).size > lines.size { @listed.clear() }
+  for _ in numbers_in(@listed).size..lines.size { @listed.push(:line(@take_serial())) }
 }
 
-// Turns the line at this position into a gap.
-pub fn Places.leave(edit self, position: Int, count: Int) -> Gap {
-  @list_all(count)
-  gap = Gap { number: numbers_in(@listed)[position], removal: @take_number() }
+// The line at this position goes, and leaves a gap.
+pub fn Places.take_out(edit self, edit lines: List<Entry>, position: Int) -> Gap {
+  @list_all(lines)
+  gap = Gap { number: numbers_in(@listed)[position], removal: @take_serial() }
   at = @listed.find(:line(gap.number)) else panic("it was just listed")
   @listed[at] = :gap(gap)
+  _ = lines.remove(position)
   gap
 }
 
-// Returns the position to put the line back at. If its gap has gone, as it does in a clear, that's
-// before the first line that's newer.
-pub fn Places.fill(edit self, gap: Gap, count: Int) -> Int {
-  @list_all(count)
+// The line fills its gap, and this returns its position. If the gap has gone, as it does in a
+// clear, the line goes before the first that's newer.
+pub fn Places.put_back(edit self, edit lines: List<Entry>, line: Entry, gap: Gap) -> Int {
+  @list_all(lines)
   own = @listed.find(:gap(gap))
   at = own else @listed.find_where(place => place.number() > gap.number) else @listed.size
-  line = @readmit(gap.number)
-  if own is none { @listed.insert(at, line) } else { @listed[at] = line }
-  numbers_in(@listed[..at]).size
+  place = @readmit(gap.number)
+  if own is none { @listed.insert(at, place) } else { @listed[at] = place }
+  position = numbers_in(@listed[..at]).size
+  lines.insert(position, line)
+  position
 }
 
-// Returns the places as they were, gaps and all.
-pub fn Places.clear(edit self, count: Int) -> Places {
-  @list_all(count)
-  replace(edit self, Places { next: @next })
+// All the lines go. Returns them, and their places as they were, gaps and all.
+pub fn Places.take_out_all(edit self, edit lines: List<Entry>) -> (List<Entry>, Places) {
+  @list_all(lines)
+  (replace(edit lines, []), replace(edit self, Places { next_serial: @next_serial }))
 }
 
-pub fn Places.restore(edit self, cleared: Places, count: Int) {
-  @list_all(count)
-  @next = max(@next, cleared.next)
-  earlier = cleared.listed.map(it => if it is :line(number) { @readmit(number) } else { it })
+// The cleared lines and their places go before all that are here now.
+pub fn Places.put_back_all(edit self, edit lines: List<Entry>, cleared: [Entry], theirs: Places) {
+  @list_all(lines)
+  @next_serial = max(@next_serial, theirs.next_serial)
+  earlier = theirs.listed.map(it => if it is :line(number) { @readmit(number) } else { it })
   @listed = earlier + @listed
+  lines = cleared + lines
 }
 
 // The numbering starts again if what's saved is damaged, so another line may have this number.
 fn Places.readmit(edit self, number: Int) -> Place {
-  @next = max(@next, number + 1)
-  :line(if @listed.has(:line(number)) { @take_number() } else { number })
+  @next_serial = max(@next_serial, number + 1)
+  :line(if @listed.has(:line(number)) { @take_serial() } else { number })
 }
