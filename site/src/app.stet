@@ -1,14 +1,16 @@
 import icons { Icon }
 import widgets/toasts
-import ./verdict { Verdict }
 import ./desk
+import ./gestures
 import ./keyboard
 import ./lines { Lines }
 import ./pasting { Pasting }
 import ./plate { Plate }
 import ./questions { Questions }
 import ./rescue { Rescue }
+import ./shelf
 import ./slip { Slip }
+import ./verdict { Verdict }
 
 view Page() {
   var is_pasting = false
@@ -26,9 +28,9 @@ view Page() {
       <Rescue/>
       <Slip/>
       <Questions/>
-      if desk.reopened is none { <Verdict/> }
+      if gestures.reopened is none { <Verdict/> }
       <Controls/>
-      if desk.notebook.entries.size > 1 { <Lines/> }
+      if shelf.notebook.entries.size > 1 { <Lines/> }
     </div>
     <Plate/>
     if @is_pasting { <Pasting on.close={@is_pasting = false}/> }

@@ -2,6 +2,7 @@
 import widgets/shortcuts
 import ./desk
 import ./evidence { choices }
+import ./gestures
 import ./key { Move }
 
 const letters: List<shortcuts.Keys> = ["a", "b", "c", "d", "e"]
@@ -10,7 +11,7 @@ var listener = shortcuts.Listener()
 
 pub fn press(event: KeyEvent) {
   question = desk.asking else return
-  if event.key == "Escape" and desk.reopened is not none { return desk.reopen(none) }
+  if event.key == "Escape" and gestures.reopened is not none { return desk.resume() }
 
   // A key that's held down would answer every question in turn.
   if event.repeat { return }
@@ -23,7 +24,7 @@ pub fn press(event: KeyEvent) {
     }
   })
 
-  if desk.reopened is none {
+  if gestures.reopened is none {
     commands.push(shortcuts.Command {
       id: :ordinary_rest,
       label: "The rest is ordinary",

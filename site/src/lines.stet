@@ -2,6 +2,7 @@
 import icons { Icon }
 import ./desk
 import ./entry { Entry, Outcome }
+import ./shelf
 
 pub view Lines() {
   live named = desk.outcomes.count(it => it is :named(_))
@@ -23,7 +24,7 @@ pub view Lines() {
       if @queried > 1 {
         <button
           class="ghost small"
-          on.click={desk.copy_note(desk.notebook.notes().join("\n\n* * *\n\n"))}
+          on.click={desk.copy_note(shelf.notebook.notes().join("\n\n* * *\n\n"))}
         >
           <Icon name={icons.clipboard}/>"Copy {@queried} queries as one note"
         </button>
@@ -33,12 +34,12 @@ pub view Lines() {
       </button>
     </div>
     <ul tabindex="-1">
-      for at, entry in desk.notebook.entries key at {
+      for at, entry in shelf.notebook.entries key at {
         <Line
           at={at}
           entry={entry}
           outcome={desk.outcomes[at]}
-          heading={desk.notebook.heading_over(at)}
+          heading={shelf.notebook.heading_over(at)}
         />
       }
     </ul>
@@ -50,7 +51,7 @@ view Line(at: Int, entry: Entry, outcome: Outcome, heading: Text?) {
     if heading is some(location) { <h3>{location}</h3> }
     <button
       class="plain entry"
-      aria-current={at == desk.notebook.open}
+      aria-current={at == shelf.notebook.open}
       on.click={desk.turn_to(entry, at)}
     >
       if not entry.cue.speaker.is_blank() { <span class="speaker">{entry.cue.speaker}</span> }

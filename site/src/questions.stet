@@ -2,6 +2,7 @@
 import icons { Icon }
 import ./desk
 import ./evidence { Answer, choices }
+import ./gestures
 import ./key { Move }
 import ./query { supposition }
 import ./script { Question }
@@ -11,13 +12,13 @@ pub view Questions() {
 
   <ol class="key" aria-label="The key">
     for answer in @answers key answer.question() {
-      if desk.reopened == answer.question() {
+      if gestures.reopened == answer.question() {
         <Asking question={answer.question()}/>
       } else {
         <Answered answer={answer}/>
       }
     }
-    if desk.reopened is none and desk.asking is some(question) {
+    if gestures.reopened is none and desk.asking is some(question) {
       <Asking key={question} question={question}/>
     }
   </ol>
@@ -50,7 +51,7 @@ view Asking(question: Question) {
     <div class="choices" role="group" aria-labelledby="step">
       for at, answer in choices(question) key at { <Choice answer={answer}/> }
     </div>
-    if desk.reopened is none { <OrdinaryRest/> }
+    if gestures.reopened is none { <OrdinaryRest/> }
   </li>
 }
 
@@ -88,10 +89,10 @@ view MoveButton(move: Move, children: view(), ...button) {
     class="plain"
     aria-description={@outcome}
     on.click={desk.make(move)}
-    on.pointermove={if not event.touch { desk.consider(move) }}
-    on.pointerleave={desk.consider(none)}
-    on.focus={desk.consider(move)}
-    on.blur={desk.consider(none)}
+    on.pointermove={if not event.touch { gestures.consider(move) }}
+    on.pointerleave={gestures.consider(none)}
+    on.focus={gestures.consider(move)}
+    on.blur={gestures.consider(none)}
     ...
   >
     children()
