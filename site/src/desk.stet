@@ -21,17 +21,6 @@ live answered = shelf.notebook.entries.map(it => Entry { ..it, cue: Cue {} })
 pub live outcomes = outcomes_of(@answered)
 pub live unfinished = @outcomes.count(it => it is :unfinished)
 
-// A field keeps its history of typing, and Ctrl+Z would replay that on whatever line it then shows.
-// So the slip's key changes, which gives it new fields, when she leaves the line that she typed on.
-var typed_on: Int? = none
-var typed_key = 0
-
-pub live slip_key = if @typed_on == shelf.notebook.open_number() {
-  @typed_key
-} else {
-  @typed_key + 1
-}
-
 pub live remaining = possible(@key.answers)
 pub live would_remain = if gestures.considered is some(move) { left_by(move) } else { @remaining }
 
@@ -49,12 +38,7 @@ pub fn rows_for(treatment: Treatment) -> List<Row> {
   if slant_of(treatment) == :italic { @italic_rows } else { @upright_rows }
 }
 
-// Her line gets a new number if it's kept beside another tab's version, but she hasn't left it.
-pub fn set_cue(typed: Cue) {
-  @typed_key = @slip_key
-  revise(Entry { ..@entry, cue: typed })
-  @typed_on = shelf.notebook.open_number()
-}
+pub fn set_cue(typed: Cue) { revise(Entry { ..@entry, cue: typed }) }
 
 pub fn left_by(move: Move) -> List<Treatment> { possible(@key.after(move).answers) }
 
