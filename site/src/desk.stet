@@ -15,10 +15,10 @@ pub live entry = shelf.notebook.entries[shelf.notebook.open]
 pub live cue = @entry.cue
 pub live key = @entry.key()
 
-// These aren't used for their notes, so they can leave out the cues. Typing then changes no
-// outcome, and most lines are alike.
-live answered = shelf.notebook.entries.map(it => Entry { ..it, cue: Cue {} })
-pub live outcomes = outcomes_of(@answered)
+// Without their cues most lines are alike, and typing changes none, so little has to be worked out.
+live without_cues = shelf.notebook.entries.map(it => it.without_cue())
+pub live outcomes = outcomes_of(@without_cues)
+pub live outcome = @outcomes[shelf.notebook.open]
 pub live unfinished = @outcomes.count(it => it is :unfinished)
 
 pub live remaining = possible(@key.answers)

@@ -31,7 +31,13 @@ const plain_speech: List<Answer> = [
   :known(:spoken), :known(:in_panel), :known(:air), :known(:ordinary),
 ]
 
-pub type Outcome = unfinished | named(Treatment) | queried(note: Text)
+// What a line's answers come to. Its cue plays no part in that.
+pub type Outcome = unfinished | named(Treatment) | queried
+
+fn Outcome.of(key: Key) -> Outcome {
+  if next_question(key.answers) is not none { return :unfinished }
+  if possible(key.answers) is [only] { :named(only) } else { :queried }
+}
 
 // Saved answers are put through the key again, so even ones that were edited by hand make sense.
 pub fn Entry.key(self) -> Key { Key.afresh(@answers, pinned: @pinned) }
@@ -86,22 +92,30 @@ pub fn Entry.outcome(self) -> Outcome {
   // Once the questions are over there's a name or a note, and no note if a name would do.
   claim if Key.afresh(@answers, pinned: @pinned) returns key {
     (result is :unfinished) == (next_question(key.answers) is not none)
-      and if result is :queried(_) { possible(key.answers).size != 1 }
+      and if result is :queried { possible(key.answers).size != 1 }
   }
 
-  claim if result is :queried(note) and @cue.has_words() { note.contains("“{@cue.wording}”") }
-
-  answers = @key().answers
+  key = @key()
   prove every meant: Scene {
-    if fits(meant, @answers) { is_possible(treatment_for(meant), answers) }
+    if fits(meant, @answers) { is_possible(treatment_for(meant), key.answers) }
   } by {
-    keeps_what_was_meant(answers, meant)
+    keeps_what_was_meant(key.answers, meant)
   }
 
-  if next_question(answers) is not none { return :unfinished }
-  if possible(answers) is [only] { return :named(only) }
-  :queried(draft_note(@cue, answers) else panic("some question tells any two treatments apart"))
+  Outcome.of(key)
 }
+
+pub fn Entry.note(self) -> Text? {
+  // Every line that's queried has a note, and no other line does.
+  claim if @outcome() returns outcome { (result is not none) == (outcome == :queried) }
+  claim if result is some(note) and @cue.has_words() { note.contains("“{@cue.wording}”") }
+
+  key = @key()
+  if Outcome.of(key) != :queried { return none }
+  draft_note(@cue, key.answers) else panic("some question tells any two treatments apart")
+}
+
+pub fn Entry.without_cue(self) -> Entry { Entry { ..self, cue: Cue {} } }
 
 // Each entry's outcome, which is worked out just once for all those that are alike.
 pub fn outcomes_of(entries: [Entry]) -> List<Outcome> {

@@ -5,7 +5,8 @@ test "saved answers that are jumbled or at odds are put right" {
 
 test "outcomes that are shared are each line's own" (entries: List<Entry>) {
   twice = entries + entries.reversed()
-  expect outcomes_of(twice) == twice.map(entry => entry.outcome())
+  own = twice.map(entry => entry.outcome())
+  expect outcomes_of(twice) == own and outcomes_of(twice.map(entry => entry.without_cue())) == own
 }
 
 test "a saved mark for an answer that isn't listed doesn't pass to a new one" {

@@ -6,7 +6,7 @@ import ./shelf
 
 pub view Lines() {
   live named = desk.outcomes.count(it => it is :named(_))
-  live queried = desk.outcomes.count(it => it is :queried(_))
+  live queried = desk.outcomes.count(it => it is :queried)
 
   <section class="lines" aria-label="Notebook">
     <header>
@@ -60,7 +60,7 @@ view Line(at: Int, entry: Entry, outcome: Outcome, heading: Text?) {
       </span>
       match outcome {
         :named(treatment) => <span class="result">{treatment.title}</span>
-        :queried(_) => <span class="result queried">"Ask the writer"</span>
+        :queried => <span class="result queried">"Ask the writer"</span>
         :unfinished => <span class="result">"Unfinished"</span>
       }
     </button>

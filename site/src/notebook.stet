@@ -195,9 +195,7 @@ pub fn Notebook.restore(edit self, cleared: Notebook) {
   }
 }
 
-pub fn Notebook.notes(self) -> List<Text> {
-  @entries.filter_map(entry => if entry.outcome() is :queried(note) { some(note) } else { none })
-}
+pub fn Notebook.notes(self) -> List<Text> { @entries.filter_map(entry => entry.note()) }
 
 // A line has a heading if its Where isn't that of the line before.
 pub fn Notebook.heading_over(self, at: Int) -> Text? {

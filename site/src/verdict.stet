@@ -5,9 +5,9 @@ import ./desk
 import ./house_style { Treatment }
 
 pub view Verdict() {
-  match desk.entry.outcome() {
+  match desk.outcome {
     :named(treatment) => <Named treatment={treatment}/>
-    :queried(note) => <Queried note={note}/>
+    :queried => <Queried note={desk.entry.note() else panic("a queried line has a note")}/>
     :unfinished => {}
   }
 }
