@@ -1,5 +1,6 @@
 import icons { Icon }
 import widgets/toasts
+import ./copying { BrowserCopier, Copier }
 import ./desk
 import ./gestures
 import ./keyboard
@@ -11,6 +12,8 @@ import ./rescue { Rescue }
 import ./shelf
 import ./slip { Slip }
 import ./verdict { Verdict }
+
+with Copier = BrowserCopier {}
 
 view Page() {
   var is_pasting = false

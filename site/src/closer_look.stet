@@ -2,9 +2,9 @@
 import icons { Icon }
 import widgets/dialog
 import ./account { Account }
-import ./desk
 import ./drawing { Specimen }
 import ./house_style { Treatment }
+import ./lettered { rows_for }
 
 pub view CloserLook(treatment: Treatment, on.close) {
   <dialog.Dialog class="closer-look" aria-label={treatment.title} on.close={on.close()}>
@@ -15,7 +15,7 @@ pub view CloserLook(treatment: Treatment, on.close) {
           <Icon name={icons.x}/>
         </button>
       </header>
-      <Specimen treatment={treatment} rows={desk.rows_for(treatment)}/>
+      <Specimen treatment={treatment} rows={rows_for(treatment)}/>
       <Account treatment={treatment}/>
     </div>
   </dialog.Dialog>

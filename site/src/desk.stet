@@ -1,15 +1,14 @@
-// The state of the page: the line that's being worked on, and how far the key has got with it.
+// The line that's being worked on, how far the key has got with it, and what she can do.
 import widgets/toasts
 import ./cue { Cue }
-import ./entry { Entry, outcomes_of, sample }
+import ./entry { Entry, outcomes_of }
 import ./evidence { possible }
+import ./focus
 import ./gestures
 import ./house_style { Treatment }
 import ./key { Key, Move, next_question }
-import ./lettering { Row, letter }
 import ./script { Question }
 import ./shelf { change_notebook }
-import ./specimen { slant_of }
 
 pub live entry = shelf.notebook.entries[shelf.notebook.open]
 pub live cue = @entry.cue
@@ -30,14 +29,6 @@ pub live asking = if gestures.reopened is none {
   gestures.reopened
 }
 
-live shown_wording: Text = if @cue.has_words() { @cue.wording } else { "Your words go here." }
-live upright_rows = letter(@shown_wording, :upright)
-live italic_rows = letter(@shown_wording, :italic)
-
-pub fn rows_for(treatment: Treatment) -> List<Row> {
-  if slant_of(treatment) == :italic { @italic_rows } else { @upright_rows }
-}
-
 pub fn set_cue(typed: Cue) { revise(Entry { ..@entry, cue: typed }) }
 
 pub fn left_by(move: Move) -> List<Treatment> { possible(@key.after(move).answers) }
@@ -55,19 +46,19 @@ pub fn use_direction() {
 
 pub fn reopen(question: Question) {
   gestures.reopen(question)
-  Window.focus("step")
+  focus.on_step()
 }
 
 // Goes on with the line's next question or its result, and gives up any change that's half made.
 pub fn resume() {
   gestures.forget()
-  Window.focus("step")
+  focus.on_step()
 }
 
 pub fn start_new_line() {
   change_notebook(it => it.turn_to_blank())
   gestures.forget()
-  Window.focus("wording")
+  focus.on_wording()
 }
 
 pub fn add_lines(added: [Entry]) {
@@ -91,12 +82,9 @@ pub fn turn_to_unfinished() {
   show_open_line()
 }
 
-// She may be far down the notebook. If the window can't show all of these, the later ones win.
 fn show_open_line() {
   resume()
-  Window.scroll_to("slip")
-  Window.scroll_into_view("whole-step")
-  Window.scroll_into_view("step")
+  focus.scroll_to_open_line()
 }
 
 pub action remove_line(seen: Entry, seen_at: Int) {
@@ -114,7 +102,7 @@ pub action clear_notebook() {
 
   cleared = change_notebook(it => it.clear())
   gestures.forget()
-  Window.focus("wording")
+  focus.on_wording()
 
   // A whole issue's work may hang on this offer, so it stays until she dismisses it.
   if await toasts.show_with_button("The notebook was cleared.", "Undo", duration: 0s) {
@@ -132,14 +120,4 @@ fn revise(revised: Entry) {
 fn move_to(next: Key) {
   revise(@entry.with_key(next))
   resume()
-}
-
-pub action copy_note(note: Text) {
-  queue if running
-
-  if await Clipboard.write(note) {
-    toasts.show("Copied, ready to send to the writer.", kind: :success)
-  } else {
-    toasts.show("This browser wouldn’t copy it. Select the note and copy it by hand.", kind: :error)
-  }
 }

@@ -1,5 +1,6 @@
 // The notebook's list of lines.
 import icons { Icon }
+import ./copying
 import ./desk
 import ./entry { Entry, Outcome }
 import ./shelf
@@ -24,7 +25,7 @@ pub view Lines() {
       if @queried > 1 {
         <button
           class="ghost small"
-          on.click={desk.copy_note(shelf.notebook.notes().join("\n\n* * *\n\n"))}
+          on.click={copying.copy_note(shelf.notebook.notes().join("\n\n* * *\n\n"))}
         >
           <Icon name={icons.clipboard}/>"Copy {@queried} queries as one note"
         </button>

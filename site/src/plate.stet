@@ -4,6 +4,7 @@ import ./desk
 import ./drawing { Specimen }
 import ./field_notes { gloss }
 import ./house_style { Treatment }
+import ./lettered { rows_for }
 import ./seating { Seat, seat }
 
 pub view Plate() {
@@ -49,7 +50,7 @@ view Seated(place: Seat, on.examine) {
     style.--count={place.count}
   >
     <button class="plain" aria-label="Look closer: {@treatment.title}" on.click={on.examine()}>
-      <Specimen treatment={@treatment} rows={desk.rows_for(@treatment)}/>
+      <Specimen treatment={@treatment} rows={rows_for(@treatment)}/>
       <span class="legend">
         <b>{@treatment.number()}</b> <span class="name">{@treatment.title}</span>
         <small>{gloss(@treatment)}</small>

@@ -2,6 +2,7 @@
 // what's stored.
 import browser
 import icons { Icon }
+import ./focus
 
 var offered = List<Text>()
 var dismissed = List<Text>()
@@ -19,7 +20,7 @@ fn save_offered() {
 fn dismiss() {
   @dismissed.extend(@offered)
   @offered.clear()
-  Window.focus("step")
+  focus.on_step()
 }
 
 pub view Rescue() {

@@ -1,6 +1,7 @@
 // Where the key ends: with a name, or with a note to the writer.
 import icons { Icon }
 import ./account { Account }
+import ./copying
 import ./desk
 import ./house_style { Treatment }
 
@@ -34,7 +35,7 @@ view Queried(note: Str) {
   <section class="verdict open" id="whole-step">
     <header>
       <h2 id="step" tabindex="-1">"A query for the writer"</h2>
-      <button class="primary small" on.click={desk.copy_note(note)}>
+      <button class="primary small" on.click={copying.copy_note(note)}>
         <Icon name={icons.clipboard}/>"Copy note"
       </button>
       <NextUnfinished/>

@@ -1,4 +1,5 @@
 import test_tabs { BrowserTab, css, open_tab }
+import ./copying { Copier }
 import ./helpers { short_cut, unknown }
 
 with test_tabs
@@ -67,6 +68,21 @@ test "the note leaves out a blank speaker, and doesn't double a direction's pare
   tab = query_a_nameless_thought()
   tab.click("Copy note")
   expect tab.copied() == nameless_note
+}
+
+type RefusingCopier {}
+
+RefusingCopier is Copier {
+  fn write(self, _text: Str) -> Copier.write { :refused }
+}
+
+test "if the browser refuses to copy the note, she's told, and it's still shown"
+    with Copier = RefusingCopier {} {
+  tab = query_a_nameless_thought()
+  tab.click("Copy note")
+  expect tab.is_visible("This browser wouldn’t copy it. Select the note and copy it by hand.")
+  expect tab.texts(css(".note")) == [nameless_note.words().list().join(" ")]
+  expect tab.copied() is none
 }
 
 test "the named balloon can be saved, with its lettering and without the scenery" {
