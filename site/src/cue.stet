@@ -1,5 +1,5 @@
 import json { Json }
-import unicode
+import ./spaces { is_visible }
 
 // A line of script, just as the letterer typed it.
 pub data Cue is Json {
@@ -11,16 +11,12 @@ pub data Cue is Json {
 
 pub fn Cue.has_words(self) -> Bool { is_visible(@wording) }
 
-pub fn is_visible(text: Str) -> Bool {
-  text.chars.any(it => not it.is_space() and not unicode.is_default_ignorable(it))
-}
-
 pub fn Cue.speaker_name(self) -> Text {
   if @speaker.is_blank() { "the speaker" } else { @speaker.trim() }
 }
 
 // Says which line this is, as in "Page 4, Mara (off, faint)", with whatever has been filled in.
-pub fn Cue.heading(self) -> Text {
+pub fn Cue.reference(self) -> Text {
   who_and_where = [@location.trim(), @speaker.trim()].filter(part => not part.is_empty()).join(", ")
   if @direction.is_blank() { return who_and_where }
   direction = @direction.trim()
@@ -28,6 +24,6 @@ pub fn Cue.heading(self) -> Text {
   "{who_and_where} {bracketed}".trim()
 }
 
-expect Cue { speaker: "Mara ", direction: "off", location: "4.2" }.heading() == "4.2, Mara (off)"
-expect Cue { direction: "(off)" }.heading() == "(off)"
-expect Cue {}.heading() == ""
+expect Cue { speaker: "Mara ", direction: "off", location: "4.2" }.reference() == "4.2, Mara (off)"
+expect Cue { direction: "(off)" }.reference() == "(off)"
+expect Cue {}.reference() == ""

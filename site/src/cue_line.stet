@@ -1,6 +1,6 @@
 // The text line that opens a balloon, such as "4. MARA (off, faint): Down here."
 import unicode
-import ./headings { skip_spaces }
+import ./spaces { skip_spaces }
 
 // `words` is as much of the wording as is on this line, which may be none of it.
 pub data CueLine { speaker: Text, direction: Text, words: Text }

@@ -3,11 +3,11 @@ import widgets/toasts
 import ./cue { Cue }
 import ./entry { Entry, outcomes_of }
 import ./evidence { possible }
+import ./facts { Question }
 import ./focus
 import ./gestures
 import ./house_style { Treatment }
 import ./key { Key, Move, next_question }
-import ./script { Question }
 import ./shelf { change_notebook }
 
 pub live entry = shelf.notebook.entries[shelf.notebook.open]

@@ -61,7 +61,7 @@ pub view Specimen(treatment: Treatment, rows: [Row]) {
 view LetteredRow(row: Row, ink: Ink) {
   <path
     class="hand"
-    d={path_data(row.moves)}
+    d={path_data(row.path)}
     fill="none"
     stroke={ink.letters}
     stroke-width={ink.pen_width}
@@ -76,8 +76,8 @@ view LetteredRow(row: Row, ink: Ink) {
       fill={ink.letters}
       stroke="none"
       style.white-space="pre"
-      direction={row.direction.name}
-      text-anchor={if row.direction == :rtl { "end" } else { "start" }}
+      direction={row.flow.name}
+      text-anchor={if row.flow == :rtl { "end" } else { "start" }}
     >
       {fit_for_xml(piece.text)}
     </text>

@@ -2,10 +2,10 @@
 import json { Json }
 import ./cue { Cue }
 import ./evidence { Answer, fits, is_possible, keeps_what_was_meant, possible }
+import ./facts { Question, Scene }
 import ./house_style { Treatment, treatment_for }
 import ./key { Key, next_question, rebuilds_as_it_was }
 import ./query { draft_note }
-import ./script { Question, Scene }
 import ./terms { answers_in }
 
 // `pinned` has the questions that the direction answered, and `marked` has those of its answers

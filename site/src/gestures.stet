@@ -1,6 +1,6 @@
 // What she has begun to do to the open line, and hasn't done yet. None of it is saved.
+import ./facts { Question }
 import ./key { Move }
-import ./script { Question }
 
 // An earlier question whose answer she's thinking of changing.
 pub var reopened: Question? = none

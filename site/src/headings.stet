@@ -1,5 +1,6 @@
 // A script's page and panel headings, which say where each balloon comes.
 import unicode
+import ./spaces { skip_spaces }
 
 // Numbers are kept as digits, so none is too large.
 pub type Heading = page(Text) | spread(first: Text, last: Text) | panel(Text)
@@ -24,8 +25,6 @@ fn read_spread(first: Str, after_first: Str) -> Heading? {
 fn may_follow_number(rest: Str) -> Bool {
   skip_spaces(rest).first_chars(1).chars.all(it => unicode.category(it).label.starts_with("P"))
 }
-
-pub fn skip_spaces(text: Str) -> Str { unicode.split_prefix_where(text, it => it.is_space()).1 }
 
 fn is_dash(character: Char) -> Bool { unicode.category(character) == :dash_punctuation }
 

@@ -1,5 +1,5 @@
 // The house style: its treatments, and the one that each scene calls for.
-import ./script { Fact, Scene, all_scenes }
+import ./facts { Fact, Scene, all_scenes }
 
 pub table Treatment | title: Str {
   speech            | "Speech balloon"

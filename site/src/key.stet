@@ -3,8 +3,8 @@ import ./evidence {
   Answer, fits, is_possible, keeps_what_was_meant, matters, never_asks_what_is_known,
   one_reply_settles_it,
 }
+import ./facts { Fact, Question, Scene, plain_scene }
 import ./house_style { Treatment, treatment_for }
-import ./script { Fact, Question, Scene, plain_scene }
 
 // The `pinned` questions are those that the direction answered before the key asked anything.
 pub type Key { pub readonly answers: List<Answer>, pub readonly pinned: List<Question> }

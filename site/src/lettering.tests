@@ -13,7 +13,7 @@ fn read_back(wording: Str, slant: Slant) -> List<Text> {
       }
     })
 
-    InkedRow { path: path_data(row.moves), pieces }
+    InkedRow { path: path_data(row.path), pieces }
   })
 
   proofread(rows, slant.lean)

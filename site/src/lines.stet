@@ -40,16 +40,16 @@ pub view Lines() {
           at={at}
           entry={entry}
           outcome={desk.outcomes[at]}
-          heading={shelf.notebook.heading_over(at)}
+          divider={shelf.notebook.divider_above(at)}
         />
       }
     </ul>
   </section>
 }
 
-view Line(at: Int, entry: Entry, outcome: Outcome, heading: Text?) {
+view Line(at: Int, entry: Entry, outcome: Outcome, divider: Text?) {
   <li>
-    if heading is some(location) { <h3>{location}</h3> }
+    if divider is some(location) { <h3>{location}</h3> }
     <button
       class="plain entry"
       aria-current={at == shelf.notebook.open}

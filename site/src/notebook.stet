@@ -197,8 +197,8 @@ pub fn Notebook.restore(edit self, cleared: Notebook) {
 
 pub fn Notebook.notes(self) -> List<Text> { @entries.filter_map(entry => entry.note()) }
 
-// A line has a heading if its Where isn't that of the line before.
-pub fn Notebook.heading_over(self, at: Int) -> Text? {
+// The list is divided above each line whose Where isn't that of the line before.
+pub fn Notebook.divider_above(self, at: Int) -> Text? {
   location = @entries[at].cue.location.trim()
   previous = if at == 0 { "" } else { @entries[at - 1].cue.location.trim() }
   if location == previous { return none }

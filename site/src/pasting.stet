@@ -78,7 +78,7 @@ view Previewed(passage: Passage) {
     :balloon(cue) => <li class="taken">
       <span class="kind">"Balloon"</span>
       <div>
-        <p class="cue">{cue.heading()}</p>
+        <p class="cue">{cue.reference()}</p>
         <p class="text">{cue.wording}</p>
       </div>
     </li>

@@ -270,7 +270,7 @@ test "whatever she does while it's closed, it opens as she left it" {
 }
 
 test "the cues and headings that README.md says to mend are read as it says" {
-  (script, heading, wording, outcome) = each(
+  (script, reference, wording, outcome) = each(
     ("JONAS (OFF) (CONT'D): Mara?", "JONAS (OFF) (CONT'D)", "Mara?", "Unfinished"),
     ("JONAS [OFF]: Mara?", "JONAS [OFF]", "Mara?", "Speech balloon"),
     ("CAPTION (MARA): Dawn.", "CAPTION (MARA)", "Dawn.", "Unfinished"),
@@ -281,7 +281,7 @@ test "the cues and headings that README.md says to mend are read as it says" {
 
   tab = open_tab("/")
   preview(tab, "IVO: First.\n{script}")
-  expect tab.texts(css(".taken p"))[2..] == [heading, wording]
+  expect tab.texts(css(".taken p"))[2..] == [reference, wording]
   tab.click("Add to notebook")
   open_line(tab, 2)
   expect tab.texts(css(".result"))[1] == outcome and not listed(tab).contains("*")

@@ -1,8 +1,8 @@
 // Writes one row of text, from left to right.
 import unicode
 import ./alphabet { accent_drawing, barred_i, drawing, turned_cedilla }
-import ./direction { is_right_to_left }
 import ./geometry { Point, Rect }
+import ./text_flow { is_right_to_left }
 
 pub const cap_height = 100
 const accent_lift = 30
@@ -12,12 +12,12 @@ const type_size = 124
 const cedilla: Char = '\u{327}'
 
 // One point of an SVG path, with the command that comes before it, if there is one.
-pub data Move { command: Text, to: Point }
+pub data PathPoint { command: Text, to: Point }
 
 // Text that the alphabet lacks. The browser sets it in type, squeezed or stretched to fill its box.
 pub data Typeset { text: Text, box: Rect, font_size: Int }
 
-pub data Writing { moves: List<Move> = [], typeset: List<Typeset> = [], width: Int = 0 }
+pub data Writing { path: List<PathPoint> = [], typeset: List<Typeset> = [], width: Int = 0 }
 
 // A line that has letters outside the alphabet is all set in type, so that its words don't mix
 // two hands, and so that the browser can join them or run them from right to left.
@@ -38,8 +38,8 @@ pub fn write_by_hand(text: Str) -> Writing {
       writing.width += space_width
     } else if is_lone_i(characters, at) {
       writing.add_glyph(parse_path(barred_i))
-    } else if glyph(character) is some(moves) {
-      writing.add_glyph(moves)
+    } else if glyph(character) is some(path) {
+      writing.add_glyph(path)
     } else {
       writing.add_type(character)
     }
@@ -67,16 +67,16 @@ fn is_lone_i(characters: [Str], at: Int) -> Bool {
   characters[at] == "I" and [at - 1, at + 1].all(beside => not is_letter_at(characters, beside))
 }
 
-fn Writing.add_glyph(edit self, moves: [Move]) {
+fn Writing.add_glyph(edit self, path: [PathPoint]) {
   left = @width + letter_gap / 2
 
   // No hand keeps exactly to the baseline.
   bounce = left % 5 - 2
-  for move in moves {
-    @moves.push(Move { ..move, to: Point { x: move.to.x + left, y: move.to.y + bounce } })
+  for point in path {
+    @path.push(PathPoint { ..point, to: Point { x: point.to.x + left, y: point.to.y + bounce } })
   }
 
-  @width += right_edge(moves) + letter_gap
+  @width += right_edge(path) + letter_gap
 }
 
 fn Writing.add_type(edit self, text: Str) {
@@ -113,7 +113,7 @@ fn tallest_pile(text: Str) -> Int {
 }
 
 // The strokes of a letter, which may have one accent.
-fn glyph(character: Str) -> List<Move>? {
+fn glyph(character: Str) -> List<PathPoint>? {
   match unicode.nfd(character).char_list() {
     [letter] => parse_path(try drawing(letter))
     [letter, accent] => accented(letter, accent)
@@ -121,32 +121,32 @@ fn glyph(character: Str) -> List<Move>? {
   }
 }
 
-fn accented(letter: Char, accent: Char) -> List<Move>? {
+fn accented(letter: Char, accent: Char) -> List<PathPoint>? {
   replaces_dot = letter == 'i' and accent != cedilla
-  var moves = parse_path(try drawing(if replaces_dot { 'ı' } else { letter }))
-  middle = right_edge(moves) / 2
-  is_tall = moves.any(move => move.to.y < 10)
+  var path = parse_path(try drawing(if replaces_dot { 'ı' } else { letter }))
+  middle = right_edge(path) / 2
+  is_tall = path.any(point => point.to.y < 10)
   is_turned = accent == cedilla and letter is 'g' | 'j'
-  for move in parse_path(if is_turned { turned_cedilla } else { try accent_drawing(accent) }) {
-    lift = if is_tall and move.to.y < cap_height { accent_lift } else { 0 }
-    moves.push(Move { ..move, to: Point { x: move.to.x + middle, y: move.to.y - lift } })
+  for point in parse_path(if is_turned { turned_cedilla } else { try accent_drawing(accent) }) {
+    lift = if is_tall and point.to.y < cap_height { accent_lift } else { 0 }
+    path.push(PathPoint { ..point, to: Point { x: point.to.x + middle, y: point.to.y - lift } })
   }
 
-  moves
+  path
 }
 
-fn right_edge(moves: [Move]) -> Int { moves.map(move => move.to.x).max() else 0 }
+fn right_edge(path: [PathPoint]) -> Int { path.map(point => point.to.x).max() else 0 }
 
-fn parse_path(path: Str) -> List<Move> {
-  path.words().list().map(word => parse_move(word) else panic("the alphabet has a bad point"))
+fn parse_path(path: Str) -> List<PathPoint> {
+  path.words().list().map(word => parse_point(word) else panic("the alphabet has a bad point"))
 }
 
-fn parse_move(word: Str) -> Move? {
+fn parse_point(word: Str) -> PathPoint? {
   command = if word[0] is 'A'..='Z' { word.first_bytes(1) } else { "" }
   (x, y) = word.trim_prefix(command).cut(',')
-  Move { command, to: Point { x: try x.to_int(), y: try (try y).to_int() } }
+  PathPoint { command, to: Point { x: try x.to_int(), y: try (try y).to_int() } }
 }
 
-pub fn path_data(moves: [Move]) -> Text {
-  moves.map(move => "{move.command}{move.to.x},{move.to.y}").join(" ")
+pub fn path_data(path: [PathPoint]) -> Text {
+  path.map(point => "{point.command}{point.to.x},{point.to.y}").join(" ")
 }

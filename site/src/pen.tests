@@ -3,7 +3,7 @@ import ./proofreader { drawn_accents, drawn_characters }
 
 test "each letter is put to the right of the one before" {
   writing = write_by_hand("L T")
-  expect path_data(writing.moves) == "M14,0 L12,100 L65,97 M130,1 L198,-2 M164,0 L162,98"
+  expect path_data(writing.path) == "M14,0 L12,100 L65,97 M130,1 L198,-2 M164,0 L162,98"
   expect writing.width == 53 + 25 + 40 + 68 + 25
 }
 
@@ -19,14 +19,14 @@ test "every drawing can be read, and no two characters look the same" {
 }
 
 test "an accent clears a capital, and a cedilla stays below it" {
-  expect write_by_hand("É").moves.map(move => move.to.y).min() == -36
-  expect write_by_hand("Ç").moves.map(move => move.to.y).max() == 129
+  expect write_by_hand("É").path.map(point => point.to.y).min() == -36
+  expect write_by_hand("Ç").path.map(point => point.to.y).max() == 129
   expect write_by_hand("e\u{301}") == write_by_hand("é")
 }
 
 test "I has crossbars only as a word of its own" {
-  expect write_by_hand("I").moves.size == 6
-  expect write_by_hand("II").moves.size == 4
+  expect write_by_hand("I").path.size == 6
+  expect write_by_hand("II").path.size == 4
 }
 
 test "a symbol that the alphabet lacks is set in type, and never dropped" {
@@ -58,10 +58,10 @@ test "no invisible character changes the size of type, in a word or in a pile of
 
 // Whether at least half of the accent's path is clear of its letter's ink, in the boldest pen.
 fn shows_accent(letter: Char, accent: Char) -> Bool {
-  moves = write_by_hand("{letter}{accent}").moves
+  path = write_by_hand("{letter}{accent}").path
   count = (accent_drawing(accent) else panic("it's drawn")).words().list().size
-  body = trace_path(path_data(moves[..moves.size - count]))
-  mark = trace_path(path_data(moves[moves.size - count..]))
+  body = trace_path(path_data(path[..path.size - count]))
+  mark = trace_path(path_data(path[path.size - count..]))
   clear = mark.count(point => body.all(it => F64(it.x - point.x).hypot(F64(it.y - point.y)) > 9.5))
   2 * clear >= mark.size
 }

@@ -219,18 +219,18 @@ fn Model.undo(edit self, move: Int) {
   }
 }
 
-type Move = write | leave_blank | paste | remove(u8) | clear | undo(u8)
+type NotebookMove = write | leave_blank | paste | remove(u8) | clear | undo(u8)
 
-type Moves = List<Move> where it.size <= 60
+type NotebookMoves = List<NotebookMove> where it.size <= 60
 type Offer = line(Entry, Gap) | notebook(Notebook)
 
 fn wordings_in(notebook: Notebook) -> List<Text> { notebook.entries.map(it => it.cue.wording) }
 
 test "through any moves, a line goes back where it would be if it had never been removed" (
-  moves: Moves,
+  moves: NotebookMoves,
 ) {
   var notebook = Notebook(sample), model = Model {}, offers = List<(Int, Offer)>()
-  for number, move in moves + moves + List.filled(moves.size, Move.undo(0)) {
+  for number, move in moves + moves + List.filled(moves.size, NotebookMove.undo(0)) {
     count = notebook.entries.size
     match move {
       :undo(pick) => if not offers.is_empty() {
@@ -298,11 +298,11 @@ test "if the numbering has started again, the lines that come back share no numb
 }
 
 // The offer to undo a removal lasts ten seconds, which is time for 15 moves.
-fn draw_session(seed: u64) -> List<(Int, Move)> {
+fn draw_session(seed: u64) -> List<(Int, NotebookMove)> {
   var rng = random.new(seed)
   List.filled_by(15, _ => {
     pick = u8(rng.below(256))
-    moves: List<Move> = [
+    moves: List<NotebookMove> = [
       :write,
       :leave_blank,
       :paste,

@@ -3,7 +3,7 @@ import ./circumstances { Circumstance, agree, describe, sum_up }
 import ./cue { Cue }
 import ./evidence { Answer, fits, hinges_on, matters, one_reply_settles_it, scenes_turning_on }
 import ./house_style { treatment_for }
-import ./script { Fact, Question, Scene }
+import ./facts as script { Fact, Question, Scene }
 
 // A question for the writer, who can skip it except in these circumstances.
 pub data Query { question: Question, needed_in: List<Circumstance> }
@@ -112,7 +112,7 @@ pub fn draft_note(cue: Cue, answers: [Answer]) -> Text? {
   if sentences.is_empty() { return none }
 
   var lines = List<Text>()
-  if not cue.heading().is_empty() { lines.push("{cue.heading()}:") }
+  if not cue.reference().is_empty() { lines.push("{cue.reference()}:") }
   if cue.has_words() { lines.push("“{cue.wording}”") }
   if not lines.is_empty() { lines.push("") }
 

@@ -2,10 +2,10 @@
 import icons { Icon }
 import ./desk
 import ./evidence { Answer, choices }
+import ./facts { Question }
 import ./gestures
 import ./key { Move }
 import ./query { supposition }
-import ./script { Question }
 
 pub view Questions() {
   live answers = desk.key.answers

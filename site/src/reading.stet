@@ -1,8 +1,9 @@
 // Reads a pasted script into its balloons, its headings and what's left out.
 import unicode
-import ./cue { Cue, is_visible }
+import ./cue { Cue }
 import ./cue_line { CueLine }
 import ./headings { Heading, Location }
+import ./spaces { is_visible }
 
 pub type Kind = balloon(Cue) | heading | left_out
 

@@ -4,7 +4,7 @@ fn cues_in(script: Str) -> List<Cue> { cues_of(read_script(script)) }
 
 test "a script is read into balloons, whichever line endings it has" {
   script = lighthouse.replace("\n", each("\n", " \t\r\n"))
-  expect cues_in(script).map(cue => "{cue.heading()} | {cue.wording}") == [
+  expect cues_in(script).map(cue => "{cue.reference()} | {cue.wording}") == [
     "Page 4, panel 1, CAPTION | Midnight.",
     "Page 4, panel 1, JONAS | Mara? It's 12:05 (I think): late.",
     "Page 4, panel 2, MARA (off, faint) | Down here...\nmind the step.",

@@ -1,8 +1,8 @@
 // How each treatment is drawn.
 import ./balloon { Shape }
+import ./facts { Scene }
 import ./house_style { Treatment, treatment_for }
 import ./lettering { Slant }
-import ./script { Scene }
 
 pub table shape_of(treatment: Treatment) -> Shape {
   :speech or :whisper => Shape { edge: :smooth, tail: :pointed }

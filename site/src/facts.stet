@@ -1,4 +1,4 @@
-// What a script can say about a line, and what it can leave unsaid.
+// The key's questions, and the facts that answer them. A script may leave any of these unsaid.
 import json { Json }
 
 // The key asks these in this order.

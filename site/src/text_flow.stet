@@ -2,13 +2,13 @@
 import unicode
 
 // These are SVG's names for them.
-pub type Direction = ltr | rtl
+pub type TextFlow = ltr | rtl
 
 const left_to_right_mark: Char = '\u{200e}'
 const right_to_left_marks = "\u{200f}\u{61c}؟؛"
 
 // As in a text field, a paragraph goes by its first letter or direction mark.
-pub fn Direction.of_paragraph(paragraph: Str) -> Direction {
+pub fn TextFlow.of_paragraph(paragraph: Str) -> TextFlow {
   for character in paragraph.chars {
     if character == left_to_right_mark { return :ltr }
     if right_to_left_marks.chars.any(mark => mark == character) { return :rtl }
