@@ -27,9 +27,8 @@ pub const sample = Entry {
   },
 }
 
-const plain_speech: List<Answer> = [
-  :known(:spoken), :known(:in_panel), :known(:air), :known(:ordinary),
-]
+// What The rest is ordinary gives a line that has no answers yet.
+const plain_speech = Key.afresh([]).with_ordinary_rest().answers
 
 // What a line's answers come to. Its cue plays no part in that.
 pub type Outcome = unfinished | named(Treatment) | queried

@@ -88,13 +88,6 @@ fn changes_treatment(scene: Scene, fact: Fact) -> Bool {
   treatment_for(scene.but(fact)) != treatment_for(scene)
 }
 
-// The questions that are worth putting to the writer.
-pub fn open_questions(answers: [Answer]) -> List<Question> {
-  claim every question: Question { result.has(question) == matters(question, answers) }
-
-  Question.all.filter(question => matters(question, answers))
-}
-
 // If the only new answers are unknowns, whatever was possible still is.
 pub proof fn unknowns_eliminate_nothing(before: [Answer], after: [Answer]) {
   require every answer in after { answer is :unknown(_) or before.has(answer) }

@@ -1,4 +1,5 @@
-import ./evidence { open_questions, possible }
+import ./evidence { possible }
+import ./query { queries }
 
 fn walk(answers: [Answer], first: [Answer] = []) -> Key {
   var key = Key.afresh(first, pinned: Question.all)
@@ -43,7 +44,7 @@ test "a finished key names one treatment, or else has a question for the writer"
   var key = walk(moves)
   while next_question(key.answers) is some(question) { key = key.answering(:unknown(question)) }
 
-  open = open_questions(key.answers)
+  open = queries(key.answers).map(query => query.question)
   expect open.is_empty() == (possible(key.answers).size == 1)
   expect open.all(question => key.answers.has(:unknown(question)))
 }
