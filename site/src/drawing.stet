@@ -69,7 +69,7 @@ view LetteredRow(row: Row, ink: Ink) {
   for at, piece in row.typeset key at {
     <text
       x={piece.box.left}
-      y={piece.box.bottom - 36}
+      y={piece.baseline()}
       font-size={piece.font_size}
       textLength={piece.box.width()}
       lengthAdjust="spacingAndGlyphs"

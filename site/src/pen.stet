@@ -8,14 +8,30 @@ pub const cap_height = 100
 const accent_lift = 30
 const letter_gap = 25
 const space_width = 40
-const type_size = 124
 const cedilla: Char = '\u{327}'
+
+const type_size = 124
+
+// The box for type leaves room for accents above the capitals, and goes as far below them as the
+// pen's descenders do.
+const type_headroom = 25
+const type_descent = 30
+
+// Type's capitals are a little shorter than the pen's. Standing this high up in the box centers
+// them on the pen's, and leaves room for their descenders.
+const type_baseline_height = 36
+
+// The page can't measure the browser's font, so it takes a character to be about as wide as an
+// average one in a sans-serif face: this share of the font's size.
+const column_width_percent = 55
 
 // One point of an SVG path, with the command that comes before it, if there is one.
 pub data PathPoint { command: Text, to: Point }
 
 // Text that the alphabet lacks. The browser sets it in type, squeezed or stretched to fill its box.
 pub data Typeset { text: Text, box: Rect, font_size: Int }
+
+pub fn Typeset.baseline(self) -> Int { @box.bottom - type_baseline_height }
 
 pub data Writing { path: List<PathPoint> = [], typeset: List<Typeset> = [], width: Int = 0 }
 
@@ -83,8 +99,9 @@ fn Writing.add_type(edit self, text: Str) {
   // Accents can be piled up without limit, so type that has a tall pile is set smaller.
   pile = tallest_pile(text)
   font_size = if pile <= 2 { type_size } else { max(type_size * 3 / (2 * pile), 1) }
-  width = max(visible_columns(text), 1) * max(font_size * 11 / 20, 1)
-  box = Rect { left: @width, top: -25, right: @width + width, bottom: cap_height + 30 }
+  width = max(visible_columns(text), 1) * max(font_size * column_width_percent / 100, 1)
+  bottom = cap_height + type_descent
+  box = Rect { left: @width, top: -type_headroom, right: @width + width, bottom }
   @typeset.push(Typeset { text, box, font_size })
   @width += width
 }
