@@ -63,8 +63,9 @@ h1 { font-size: clamp(1.9rem, 2.9vw, 2.7rem); line-height: 1.2 }
 #slip { scroll-margin-top: 25rem }
 #whole-step { scroll-margin-bottom: 0.75rem }
 
-/* Notices lie over a dialog, and a phone has no room for both, so they wait until it's closed. */
-:root:has(dialog[open]) :is(.toasts, #notices) { display: none }
+/* Stet moves notices into an open dialog, where they'd lie over its controls. A phone has no room
+   for both, so they wait until it's closed. */
+dialog[open] :is(.toasts, #notices) { display: none }
 
 @keyframes arrive { from { opacity: 0; translate: 0 0.4rem } }
 
