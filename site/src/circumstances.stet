@@ -1,5 +1,5 @@
 // Sums up some scenes by their answers to a few questions, so that a sentence can name them.
-import ./facts as script { Fact, Question, Scene }
+import ./facts { Fact, Question, Scene }
 
 // This describes a scene if one fact from each condition is true of it.
 pub data Circumstance { conditions: List<List<Fact>> }

@@ -2,7 +2,7 @@
 // could still tell them apart.
 import json { Json }
 import ./house_style { Treatment, treatment_for }
-import ./facts as script { Fact, Question, Scene, all_scenes, is_listed }
+import ./facts { Fact, Question, Scene, all_scenes, is_listed }
 
 // `unknown` is "the script doesn't say".
 pub type Answer = known(Fact) | unknown(Question)

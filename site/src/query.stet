@@ -3,7 +3,7 @@ import ./circumstances { Circumstance, agree, describe, sum_up }
 import ./cue { Cue }
 import ./evidence { Answer, fits, hinges_on, matters, one_reply_settles_it, scenes_turning_on }
 import ./house_style { treatment_for }
-import ./facts as script { Fact, Question, Scene }
+import ./facts { Fact, Question, Scene }
 
 // A question for the writer, who can skip it except in these circumstances.
 pub data Query { question: Question, needed_in: List<Circumstance> }

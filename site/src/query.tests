@@ -2,7 +2,7 @@ import ./circumstances { describe }
 import ./evidence { choices, fits, possible }
 import ./house_style { treatment_for }
 import ./key { next_question }
-import ./facts as script { Scene, all_scenes, plain_scene }
+import ./facts { Scene, all_scenes, plain_scene }
 
 const mara = Cue {
   wording: "Down  HERE…",

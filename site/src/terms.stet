@@ -1,7 +1,7 @@
 // The terms that writers use in a script's direction, and the answers that they give.
 import unicode
 import ./evidence { Answer }
-import ./facts as script { Fact }
+import ./facts { Fact }
 
 table facts_of(term: Str) -> List<Fact> {
   "off" or "op" or "off-panel" or "off panel" => [:off_panel]
