@@ -25,11 +25,6 @@ pub fn sum_up(scenes: [Scene], questions: [Question]) -> List<Circumstance> {
   prove every meant: Scene {
     is_on_branch(meant, branches) == any scene in scenes { agree(scene, meant, questions) }
   } by {
-    prove every scene: Scene {
-      agree(scene, meant, questions)
-        == (scene.has(meant.answer_to(first)) and agree(scene, meant, questions[1..]))
-    }
-
     prove any it in branches { it.fact == meant.answer_to(first) }
 
     // What was meant is on no other.
