@@ -1,7 +1,47 @@
-import test_tabs { css, open_blank_tab, open_tab }
-import ./helpers { paste_line, unknown }
+import test_tabs { css, open_blank_tab, open_tab, wait }
+import ./helpers { listed, paste_line, preview, unknown }
 
 with test_tabs
+
+test "the example in README.md runs as it's shown there" {
+  tab = open_tab("/")
+  preview(tab, """
+    PAGE FOUR
+    Panel 2
+    JONAS (whisper): Mara? Is that you?
+    MARA (off, faint): Is anybody still down there?
+    """)
+  expect tab.texts(css(".found")) == ["2 balloons, 2 headings and 0 lines left out"]
+  tab.click("Add to notebook")
+  expect tab.value("Speaker") == "JONAS" and listed(tab) == "Spoken aloud*; Faint or whispered*"
+  for label in ["In the panel", "Through the open air", "Save the balloon as SVG"] {
+    wait(600ms)
+    tab.click(label)
+  }
+
+  expect tab.texts(css("#step")) == ["Whisper"]
+  expect tab.downloads().map(file => file.name) == ["whisper.svg"]
+  for label in [css(".verdict .next"), "Spoken aloud", unknown, "Copy note"] {
+    wait(600ms)
+    tab.click(label)
+  }
+
+  expect tab.count(css(".standing")) == 3
+  expect tab.copied() == """
+    Page 4, panel 2, MARA (off, faint):
+    “Is anybody still down there?”
+
+    Before I choose a balloon for this:
+    Is it heard through the open air, through a wall or door, or over a radio or phone?
+    """
+
+  for label in ["Change route: {unknown}", "Through the open air"] {
+    wait(600ms)
+    tab.click(label)
+  }
+
+  expect tab.texts(css("#step")) == ["Distant voice"]
+}
 
 test "her words appear in every treatment" {
   tab = open_tab("/")
